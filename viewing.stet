@@ -1,0 +1,102 @@
+// Turns depths into separations and back, by the geometry of two eyes that look through a picture.
+//
+// A point's depth is how far it lies behind the picture. The lines from it to the two eyes cross
+// the picture in two places, and its separation is the distance between those. By similar
+// triangles, separation / eye gap = depth / (depth + distance to the picture).
+
+// Separations are worked out in fractions of a cell, so that compression doesn't round them twice.
+pub const steps_per_cell = 256
+
+// The most cells between the eyes. It keeps the product of two spans of steps within an Int.
+const max_cells = 1 << 22
+
+// A separation in whole cells.
+pub type Separation = Int where 1 <= it <= max_cells
+
+// A separation in steps. It's negative for a point in front of the picture.
+pub type Steps = Int where -max_cells * steps_per_cell <= it <= max_cells * steps_per_cell
+
+// How the picture will be looked at. Lengths are in millimeters.
+pub type Viewing {
+  pub readonly cell_width: F64,
+  pub readonly distance: F64,
+  pub readonly eye_gap: F64,
+  // The comfortable range of separations, in whole cells, with both ends included.
+  pub readonly narrowest: Separation,
+  pub readonly widest: Separation,
+} where narrowest < widest
+
+pub type ViewingProblem =
+  | not_a_length(Text)  // This names the measurement.
+  | eyes_would_diverge
+  | range_too_narrow
+  | cells_too_small
+
+ViewingProblem is Shown {
+  fn text(self) -> Text {
+    match self {
+      :not_a_length(name) => "{name} has to be a finite number above 0"
+      :eyes_would_diverge => "max_separation has to be less than eye_gap"
+      :range_too_narrow =>
+        "fewer than two whole numbers of cells lie between min_separation and max_separation"
+      :cells_too_small => "eye_gap can't be more than {max_cells} times cell_width"
+    }
+  }
+}
+
+// cell_width is the width of one pixel or letter as it's shown, and distance is from the eyes to
+// the picture. The last two measurements are the comfortable range. Keep max_separation under twice
+// min_separation, or two repeats of a near surface will look like one repeat of a far one.
+pub fn Viewing.new(
+  cell_width: F64,
+  distance: F64 = 500.0,
+  eye_gap: F64 = 63.0,
+  min_separation: F64 = 22.0,
+  max_separation: F64 = 36.0,
+) -> Viewing fails ViewingProblem {
+  check_length("cell_width", cell_width)
+  check_length("distance", distance)
+  check_length("eye_gap", eye_gap)
+  check_length("min_separation", min_separation)
+  check_length("max_separation", max_separation)
+  if max_separation >= eye_gap { fail :eyes_would_diverge }
+  if eye_gap / cell_width > F64(max_cells) { fail :cells_too_small }
+
+  // Both ends are rounded inward, to stay comfortable. With one separation, nothing has relief.
+  narrowest = (min_separation / cell_width).ceil().to_int(1, max_cells) else fail :range_too_narrow
+  widest = (max_separation / cell_width).floor().to_int(1, max_cells) else fail :range_too_narrow
+  if narrowest >= widest { fail :range_too_narrow }
+  Viewing { cell_width, distance, eye_gap, narrowest, widest }
+}
+
+fn check_length(name: Str, length: F64) fails ViewingProblem {
+  if not (length.is_finite() and length > 0.0) { fail :not_a_length(name) }
+}
+
+// A scene that stays between these two depths needs no compression.
+pub fn Viewing.nearest_depth(self) -> F64 { @depth_at(F64(@narrowest)) }
+pub fn Viewing.farthest_depth(self) -> F64 { @depth_at(F64(@widest)) }
+
+// Returns the depth that a separation shows, given in cells. From the eye gap up, that's infinity.
+pub fn Viewing.depth_at(self, separation: F64) -> F64 {
+  share = separation * @cell_width / @eye_gap
+  if share >= 1.0 { F64.infinity() } else { @distance * (share / (1.0 - share)) }
+}
+
+// Returns the separation that a depth needs. It's none for NaN, and for a point that's behind the
+// eyes or all but touching them.
+internal fn Viewing.steps_for(self, depth: F64) -> Steps? {
+  from_eyes = 1.0 + depth / @distance
+  if not (from_eyes > 0.0) { return none }
+
+  // In this form it works for an infinite depth, and rounding can't put two depths out of order.
+  cells = @eye_gap / @cell_width * (1.0 - 1.0 / from_eyes)
+  Steps.of(try (cells * F64(steps_per_cell)).floor().to_int())
+}
+
+// Rounds to the nearest cell, and a half upward.
+pub fn whole_cells(steps: Steps) -> Int {
+  claim -steps_per_cell <= 2 * (steps - result * steps_per_cell) < steps_per_cell
+
+  (steps + steps_per_cell / 2).floor_div(steps_per_cell)
+}

@@ -1,0 +1,58 @@
+fn cells_for(viewing: Viewing, depth: F64) -> Int? { viewing.steps_for(depth).map(whole_cells) }
+
+test "separations follow similar triangles" {
+  viewing = Viewing(cell_width: 0.5, distance: 400.0, eye_gap: 60.0)
+  expect cells_for(viewing, 0.0) == 0
+  expect cells_for(viewing, 200.0) == 40
+  expect cells_for(viewing, 400.0) == 60
+  expect cells_for(viewing, F64.infinity()) == 120
+  expect cells_for(viewing, -200.0) == -120
+  expect viewing.depth_at(60.0) == 400.0
+  expect viewing.depth_at(120.0) == F64.infinity()
+}
+
+test "a point at or behind the eyes has no separation" {
+  depth = each(-500.0, -499.999999, -501.0, -F64.infinity(), 0.0 / 0.0)
+  expect Viewing(cell_width: 0.25).steps_for(depth) is none
+}
+
+test "the comfortable range is rounded inward" {
+  viewing = Viewing(cell_width: 2.1)
+  expect (viewing.narrowest, viewing.widest) == (11, 17)
+  expect cells_for(viewing, viewing.nearest_depth()) == 11
+  expect cells_for(viewing, viewing.farthest_depth()) == 17
+}
+
+type Micrometers = Int where 1 <= it <= 7000
+
+test "each comfortable separation is within the measurements, and has a depth that needs it" (
+  width: Micrometers,
+  pick: u16,
+) {
+  viewing = Viewing(cell_width: F64(width) / 1000.0)
+  separation = viewing.narrowest + Int(pick) % (viewing.widest - viewing.narrowest + 1)
+  expect 22_000 <= viewing.narrowest * width and viewing.widest * width <= 36_000
+  expect cells_for(viewing, viewing.depth_at(F64(separation))) == separation
+}
+
+test "a farther point never needs a narrower separation" (a: F64, b: F64) {
+  viewing = Viewing(cell_width: 0.265)
+  if a <= b and viewing.steps_for(a) is some(near) {
+    expect viewing.steps_for(b) is some(far) and near <= far
+  }
+}
+
+test "a measurement that isn't a length is named" {
+  bad = each(0.0, -1.0, F64.infinity(), 0.0 / 0.0)
+  expect Viewing(cell_width: bad) fails :not_a_length("cell_width")
+  expect Viewing(1.0, distance: bad) fails :not_a_length("distance")
+  expect Viewing(1.0, eye_gap: bad) fails :not_a_length("eye_gap")
+  expect Viewing(1.0, min_separation: bad) fails :not_a_length("min_separation")
+  expect Viewing(1.0, max_separation: bad) fails :not_a_length("max_separation")
+}
+
+expect Viewing(cell_width: 1.0, eye_gap: 36.0) fails :eyes_would_diverge
+expect Viewing(cell_width: 15.0) fails :range_too_narrow
+expect Viewing(cell_width: 100.0) fails :range_too_narrow
+expect Viewing(cell_width: 1.0, min_separation: 40.0) fails :range_too_narrow
+expect Viewing(cell_width: 1e-9) fails :cells_too_small
