@@ -2,11 +2,13 @@
 
 pub module
 
+import ./compression
 import ./grid
 import ./viewing
 
 pub type Separation = viewing.Separation
 
+pub type Compression = compression.Compression
 pub type Grid<T: Owned> = grid.Grid<T>
 pub type UnevenRows = grid.UnevenRows
 pub type Viewing = viewing.Viewing

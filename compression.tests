@@ -1,0 +1,47 @@
+// The comfortable range is 10 to 16 cells.
+fn coarse() -> Viewing {
+  Viewing(cell_width: 2.0, min_separation: 20.0, max_separation: 32.0)
+}
+
+fn fit_cells(cells: [Int]) -> (List<Int>, Compression?) {
+  (rows, compression) = fit([cells.map(n => Steps(n * steps_per_cell))], coarse())
+  (rows[0].map(separation => Int(separation)), compression)
+}
+
+fn report(cells: [Int]) -> Compression { fit_cells(cells).1 else panic("nothing was reported") }
+
+test "a scene that fits is left alone" {
+  (shown, compression) = fit_cells([10, 16, 13])
+  expect shown == [10, 16, 13] and compression is none
+  expect fit_cells([]).1 is none
+}
+
+test "a shallow scene is moved just far enough, and keeps its relief" {
+  expect fit_cells([1, 2, 4]).0 == [10, 11, 13]
+  expect fit_cells([14, 15, 17]).0 == [13, 14, 16]
+  expect fit_cells([30, 30]).0 == [16, 16]
+  expect report([1, 2, 4]).relief_kept() == 1.0
+  expect report([30, 30]).undo(16) == 30.0
+}
+
+test "a deep scene is squeezed evenly, so its outliers aren't flattened" {
+  deep = [-4, 0, 4, 8, 12, 16, 20]
+  expect fit_cells(deep).0 == [10, 11, 12, 13, 14, 15, 16]
+  expect report(deep).undo(11) == 0.0
+  expect "{report(deep)}"
+    == "4 points were too near and 1 too far, so the scene was moved into range and keeps 25.0% of its relief"
+}
+
+test "the report counts the points of every row" {
+  (_, compression) = fit([[0, 3000, 9000], [], [9000, 9000, 2000]], coarse())
+  expect compression?.too_near == 2 and compression?.too_far == 3
+}
+
+test "undoing a compression is off by no more than its rounding" (needed: List<Steps>) {
+  (rows, compression) = fit([needed], coarse())
+  report = compression else return
+  for x, steps in needed {
+    error = report.undo(rows[0][x]) - F64(steps) / F64(steps_per_cell)
+    expect error.abs() * report.relief_kept() <= 0.51
+  }
+}
