@@ -23,6 +23,12 @@ pub fn Grid.from_rows(take rows: List<List<T>>) -> Grid<T> fails UnevenRows {
   Grid { width, rows }
 }
 
+internal fn Grid.new(width: Size, take rows: List<List<T>>) -> Grid<T> {
+  proved require every row in rows { row.size == width }
+
+  Grid { width, rows }
+}
+
 // Calls cell(x, y) for each cell, a row at a time from the top.
 pub fn Grid.filled_by(width: Size, height: Size, cell: fn(Int, Int) -> T) -> Grid<T> {
   Grid { width, rows: List.filled_by(height, y => List.filled_by(width, x => cell(x, y))) }

@@ -2,19 +2,197 @@
 
 pub module
 
-import ./compression
+import ./compression { fit, is_comfortable }
 import ./grid
-import ./viewing
-
-pub type Separation = viewing.Separation
+import ./links { find_links, is_seen, left_cell, link_at, right_cell }
+import ./texture { spread }
+import ./viewing { Steps, whole_cells }
 
 pub type Compression = compression.Compression
 pub type Grid<T: Owned> = grid.Grid<T>
+pub type Link = links.Link
+pub type Separation = viewing.Separation
 pub type UnevenRows = grid.UnevenRows
 pub type Viewing = viewing.Viewing
 pub type ViewingProblem = viewing.ViewingProblem
 
+pub type Stereogram<T: Owned> {
+  pub readonly picture: Grid<T>,
+  // The separation that each point was drawn with, after any compression.
+  pub readonly separations: Grid<Separation>,
+  // This is none if every depth was comfortable as it was given.
+  pub readonly compression: Compression?,
+  pub readonly viewing: Viewing,
+}
+  claim @picture.width == @separations.width and @picture.rows.size == @separations.rows.size
+
+  // Linked cells hold exactly equal values.
+  claim every y, row in @separations.rows { shows(@picture.rows[y], row) }
+
+  claim every row in @separations.rows {
+    every separation in row { is_comfortable(@viewing, separation) }
+  }
+
+pub type GrowProblem = empty_strip | bad_depth(x: Int, y: Int)
+
+GrowProblem is Shown {
+  fn text(self) -> Text {
+    match self {
+      :empty_strip => "the strip has no cells"
+      :bad_depth(x, y) => "the depth in column {x} of row {y} isn't a place in front of the eyes"
+    }
+  }
+}
+
+// Makes a picture with a cell for each depth. A depth is in millimeters behind the picture.
+//
+// Each row of the picture uses one row of the strip, and those repeat from the top. For the
+// clearest picture, make the strip wider than viewing.widest, and don't repeat a value within a
+// row.
+pub fn grow<T: Owned + Copy>(depths: Grid<F64>, viewing: Viewing, strip: Grid<T>) -> Stereogram<T>
+    fails GrowProblem {
+  claim fails == (strip.width == 0 or strip.rows.size == 0 or not can_draw(depths, viewing))
+
+  claim if succeeds {
+    result.picture.width == depths.width
+      and result.picture.rows.size == depths.rows.size
+      and identical(result.viewing, viewing)
+  }
+
+  claim if succeeds {
+    every y, row in result.picture.rows {
+      every cell in row {
+        any value in strip.rows[y % strip.rows.size] { identical(cell, value) }
+      }
+    }
+  }
+
+  // A compression is reported exactly when some depth needs one. Without it, nothing is changed.
+  claim if succeeds {
+    (result.compression is none) == every y in 0..depths.rows.size {
+      every x in 0..depths.width {
+        is_comfortable(viewing, whole_cells(needs(depths, viewing, x, y)))
+      }
+    }
+  }
+
+  claim if succeeds and result.compression is none {
+    every y in 0..depths.rows.size {
+      every x in 0..depths.width {
+        result.separations.rows[y][x] == whole_cells(needs(depths, viewing, x, y))
+      }
+    }
+  }
+
+  // What was nearer never ends up farther.
+  claim if succeeds {
+    every y, row in result.separations.rows {
+      every x, separation in row {
+        every other_y, other_row in result.separations.rows {
+          every other_x, other in other_row {
+            if needs(depths, viewing, x, y) <= needs(depths, viewing, other_x, other_y) {
+              separation <= other
+            }
+          }
+        }
+      }
+    }
+  }
+
+  if strip.width == 0 or strip.height() == 0 { fail :empty_strip }
+  (separations, compression) = fit(needed_steps(depths, viewing), viewing)
+  rows =
+    List.filled_by(depths.height(), y => grow_row(separations[y], strip.rows[y % strip.height()]))
+
+  Stereogram {
+    picture: Grid.new(depths.width, rows),
+    separations: Grid.new(depths.width, separations),
+    compression,
+    viewing,
+  }
+}
+
+fn needed_steps(depths: Grid<F64>, viewing: Viewing) -> List<List<Steps>> fails GrowProblem {
+  claim succeeds == can_draw(depths, viewing)
+  claim if succeeds { result.size == depths.rows.size }
+  claim if succeeds {
+    every y, row in result { are_needed(row, depths.rows[y], viewing) }
+  }
+
+  var rows = List<List<Steps>>()
+  for y, depth_row in depths.rows {
+    invariant rows.size == y and every i, row in rows { are_needed(row, depths.rows[i], viewing) }
+
+    var row = List<Steps>()
+    for x, depth in depth_row {
+      invariant are_needed(row, depth_row[..x], viewing)
+
+      row.push(viewing.steps_for(depth) else fail :bad_depth(x, y))
+    }
+
+    rows.push(row)
+  }
+
+  rows
+}
+
+fn grow_row<T: Owned + Copy>(separations: [Separation], strip: [T]) -> List<T> {
+  proved require strip.size > 0
+
+  claim result.size == separations.size and shows(result, separations)
+  claim every cell in result {
+    any value in strip { identical(cell, value) }
+  }
+
+  spread(find_links(separations), separations.size, strip)
+}
+
+// Returns the links of row y, from left to right.
+pub fn Stereogram.links(self, y: Int) -> List<Link> {
+  require 0 <= y < @picture.height()
+
+  spec row = @separations.rows[y]
+
+  claim every link in result {
+    identical(@picture.rows[y][link.left], @picture.rows[y][link.right])
+  }
+
+  claim every link in result {
+    is_seen(row, link.x) and link == link_at(link.x, row[link.x])
+  }
+
+  claim every x in 0..row.size {
+    if is_seen(row, x) { result.has(link_at(x, row[x])) }
+  }
+
+  find_links(@separations.rows[y])
+}
+
 // Makes a strip of letters, with a row for each line and a cell for each Char.
 pub fn letters(text: Str) -> Grid<Char> fails UnevenRows {
   Grid.from_rows(text.lines().map(line => line.char_list()))
+}
+
+// Whether the two cells of each point that both eyes see are the same.
+spec fn shows<T: Owned>(cells: [T], row: [Separation]) -> Bool {
+  cells.size == row.size and every x in 0..row.size {
+    if is_seen(row, x) {
+      identical(cells[left_cell(row, x)], cells[right_cell(row, x)])
+    }
+  }
+}
+
+spec fn can_draw(depths: Grid<F64>, viewing: Viewing) -> Bool {
+  every row in depths.rows {
+    every depth in row { viewing.steps_for(depth) is not none }
+  }
+}
+
+spec fn are_needed(row: [Steps], depths: [F64], viewing: Viewing) -> Bool {
+  row.size == depths.size and every x, depth in depths { viewing.steps_for(depth) == some(row[x]) }
+}
+
+// The separation that a point needs. The claims only use it where there is one.
+spec fn needs(depths: Grid<F64>, viewing: Viewing, x: Int, y: Int) -> Steps {
+  viewing.steps_for(depths.rows[y][x]) else 0
 }
