@@ -36,6 +36,10 @@ pub fn Grid.filled_by(width: Size, height: Size, cell: fn(Int, Int) -> T) -> Gri
 
 pub fn Grid.height(self) -> Size { @rows.size }
 
+pub fn Grid.map<T: Owned, U: Owned>(self, change: fn(T) -> U) -> Grid<U> {
+  Grid { width: @width, rows: @rows.map(row => row.map(cell => change(cell))) }
+}
+
 // Prints a row on each line, with nothing between its cells and no newline after the last.
 pub fn Grid.to_text<T: Owned + Shown>(self) -> Text {
   @rows.map(row => row.map(cell => "{cell}").join("")).join("\n")

@@ -5,6 +5,7 @@ pub module
 import ./compression { fit, is_comfortable }
 import ./grid
 import ./links { find_links, is_seen, left_cell, link_at, right_cell }
+import ./matching { find_separations, supports }
 import ./texture { spread }
 import ./viewing { Steps, whole_cells }
 
@@ -166,6 +167,62 @@ pub fn Stereogram.links(self, y: Int) -> List<Link> {
   }
 
   find_links(@separations.rows[y])
+}
+
+// Estimates the depths that a viewer would see in any picture, in millimeters behind it. A point
+// has none if its cells match at no comfortable separation, or equally well at two.
+pub fn estimate_depth<T: Owned + Equal>(picture: Grid<T>, viewing: Viewing) -> Grid<F64?> {
+  claim result.width == picture.width and result.rows.size == picture.rows.size
+  claim every y, row in result.rows {
+    every x, guess in row {
+      if guess is some(depth) {
+        any separation: Separation {
+          supports(picture.rows[y], viewing, x, separation)
+            and identical(depth, viewing.depth_at(F64(separation)))
+        }
+      }
+    }
+  }
+
+  find_separations(picture, viewing).map(found => found.map(cells => viewing.depth_at(F64(cells))))
+}
+
+// Estimates the depths from the picture, and undoes any compression, so that they can be compared
+// with the depths that were given. They're only as fine as a whole cell of separation.
+pub fn Stereogram.estimate_depth<T: Owned + Equal>(self) -> Grid<F64?> {
+  compression = @compression else return estimate_depth(@picture, @viewing)
+  find_separations(@picture, @viewing)
+    .map(found => found.map(cells => @viewing.depth_at(compression.undo(cells))))
+}
+
+// How well the depth can be read back from a picture. Each field counts points.
+pub data Check {
+  linked: Int,
+  // Linked points that were read with exactly the separation that they were drawn with.
+  recovered: Int,
+  // Points with no link that were given a depth anyway, because two cells matched by chance.
+  phantoms: Int,
+}
+
+Check is Shown {
+  fn text(self) -> Text {
+    "{@recovered} of {@linked} linked points read back, with {@phantoms.with_noun("phantom", "phantoms")}"
+  }
+}
+
+// Compares the estimate with what was drawn. A poor score means that the strip is too narrow, or
+// has too few different values.
+pub fn Stereogram.check<T: Owned + Equal>(self) -> Check {
+  var check = Check { linked: 0, recovered: 0, phantoms: 0 }
+  for y, found in find_separations(@picture, @viewing).rows {
+    links = @links(y)
+    check.linked += links.size
+    check.recovered += links.count(link => found[link.x] == @separations.rows[y][link.x])
+    check.phantoms += found.count(guess => guess is not none)
+      - links.count(link => found[link.x] is not none)
+  }
+
+  check
 }
 
 // Makes a strip of letters, with a row for each line and a cell for each Char.

@@ -1,3 +1,5 @@
+import random
+
 test "letters are counted in Chars, and print as they were read" {
   grid = letters("añb\n★ c\n")
   expect grid.width == 3 and grid.height() == 2
@@ -56,3 +58,60 @@ test "a picture that's too small for any link is plain texture" {
 
 expect grow(block(250.0, 500.0), coarse(), letters(each("", "\n"))) fails :empty_strip
 expect grow(block(each(0.0 / 0.0, -500.0), 500.0), coarse(), letters("a")) fails :bad_depth(12, 1)
+
+test "the block can be read back from the picture alone, apart from what it hides" {
+  made = grow(block(250.0, 500.0), coarse(), letters("abcdefghi"))
+  depths = estimate_depth(letters(made.picture.to_text()), coarse())
+  expect depths.rows[1][9..21].map(depth => depth.map(mm => mm.to_fixed(0)) else "?").join(" ")
+    == "571 571 ? 250 250 250 250 250 250 ? ? 571"
+
+  expect made.estimate_depth().rows == depths.rows
+  expect "{made.check()}" == "63 of 63 linked points read back, with 0 phantoms"
+}
+
+test "a stereogram's own estimate undoes its compression" {
+  made = grow(block(125.0, 2000.0), coarse(), letters("abcdefghi"))
+  row = made.estimate_depth().rows[1]
+  expect [5, 14].map(x => row[x].map(mm => mm.to_fixed(0)) else "?") == ["2000", "125"]
+}
+
+test "the check shows that a strip of one value hides nothing" {
+  check = grow(block(250.0, 500.0), coarse(), letters("a")).check()
+  expect check.linked == 63 and check.recovered == 0 and check.phantoms > 0
+}
+
+type Depth = Int where -400 <= it <= 3000
+
+test "any scene reads back exactly, if the strip is wide and repeats nothing" (
+  surfaces: List<(Depth, u8)>,
+  spare_columns: u8,
+) {
+  var row = List<F64>()
+  for (depth, width) in surfaces { row.grow_by(1 + Int(width) % 12, F64(depth)) }
+  strip = Grid.filled_by(coarse().widest + 1 + Int(spare_columns) % 4, 1, (x, _) => x)
+  check = grow(Grid.from_rows([row, row.reversed()]), coarse(), strip).check()
+  expect check.recovered == check.linked and check.phantoms == 0
+}
+
+type MildDepth = Int where 240 <= it <= 600  // These need no compression.
+
+test "of two depths, the nearer is never drawn farther" (row: List<Depth>, mild: List<MildDepth>) {
+  depths = each(row.map(depth => F64(depth)), mild.map(depth => F64(depth)))
+  drawn = grow(Grid.from_rows([depths]), coarse(), letters("a")).separations.rows[0]
+  order = List.filled_by(depths.size, x => x).sorted_by(x => depths[x])
+  expect order.map(x => drawn[x]).is_sorted()
+}
+
+// The misses are on the rim, where a separation lasts too few cells to stand out from chance.
+test "a dome can be read from random dots, and better with more shades" {
+  (shades, percent) = each((2, 94), (4, 97), (16, 99))
+  viewing = Viewing(cell_width: 0.5)
+  depths = Grid.filled_by(300, 100, (x, y) => {
+    height = 45.0 * 45.0 - F64((x - 150) * (x - 150) + (y - 50) * (y - 50))
+    600.0 - 4.0 * max(height, 0.0).sqrt()
+  })
+
+  var rng = random.new(1)
+  check = grow(depths, viewing, Grid.filled_by(100, 100, (_, _) => rng.below(shades))).check()
+  expect check.linked > 20_000 and 100 * check.recovered >= percent * check.linked
+}
