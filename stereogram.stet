@@ -2,6 +2,7 @@
 
 pub module
 
+import random
 import ./compression { fit, is_comfortable }
 import ./grid
 import ./links { find_links, is_seen, left_cell, link_at, right_cell }
@@ -228,6 +229,19 @@ pub fn Stereogram.check<T: Owned + Equal>(self) -> Check {
 // Makes a strip of letters, with a row for each line and a cell for each Char.
 pub fn letters(text: Str) -> Grid<Char> fails UnevenRows {
   Grid.from_rows(text.lines().map(line => line.char_list()))
+}
+
+// Makes a strip that has all of the values in each row, in an order that the seed decides. With
+// rows that differ, the shape's outline doesn't show as a kink in the texture's columns.
+pub fn shuffled_strip<T: Owned + Copy>(values: [T], height: Size, seed: Int) -> Grid<T> {
+  var rng = random.new(seed), rows = List<List<T>>()
+  for _ in 0..height {
+    var row = copy values
+    rng.shuffle(edit row)
+    rows.push(row)
+  }
+
+  Grid.new(values.size, rows)
 }
 
 // Whether the two cells of each point that both eyes see are the same.

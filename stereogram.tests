@@ -115,3 +115,12 @@ test "a dome can be read from random dots, and better with more shades" {
   check = grow(depths, viewing, Grid.filled_by(100, 100, (_, _) => rng.below(shades))).check()
   expect check.linked > 20_000 and 100 * check.recovered >= percent * check.linked
 }
+
+test "a shuffled strip has every value in each row, and its seed repeats it" {
+  values = List.filled_by(20, n => n)
+  strip = shuffled_strip(values, height: 3, seed: 7)
+  expect strip.width == 20 and strip.rows.map(row => row.sorted()) == [values, values, values]
+  expect strip.rows[0] != strip.rows[1]
+  expect strip.rows == shuffled_strip(values, height: 3, seed: 7).rows
+  expect strip.rows != shuffled_strip(values, height: 3, seed: 8).rows
+}
