@@ -2,6 +2,8 @@ import ./links { find_links }
 import ./viewing { Separation }
 
 fn woven(row: [Separation], strip: Str) -> Text {
+  require not strip.is_empty()  // grow refuses an empty strip before it spreads anything.
+
   spread(find_links(row), row.size, strip.char_list()).map(letter => "{letter}").join("")
 }
 
