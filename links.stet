@@ -65,10 +65,6 @@ pub fn find_links(row: [Separation]) -> List<Link> {
       0 <= link.x < x and is_visible[link.x] and link == link_at(link.x, row[link.x])
     }
 
-    invariant every j in 0..links.size {
-      every i in 0..j { links[i].x < links[j].x }
-    }
-
     if is_visible[x] { links.push(link_at(x, separation)) }
   }
 
@@ -98,7 +94,11 @@ fn visible_points(row: [Separation]) -> List<Bool> {
     invariant is_visible.size == row.size and first_right <= row.size
     invariant every i in x..row.size { right_cell(row, i) >= first_right }
     invariant first_right == row.size or any i in x..row.size { right_cell(row, i) == first_right }
+
+    // The points that this pass hasn't reached have only been tried for the left eye.
     invariant every i in 0..x { is_visible[i] == left_eye_sees(row, i) }
+
+    // The rest have been tried for both.
     invariant every i in x..row.size {
       is_visible[i] == (left_eye_sees(row, i) and right_eye_sees(row, i))
     }

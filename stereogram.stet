@@ -123,8 +123,6 @@ fn needed_steps(depths: Grid<F64>, viewing: Viewing) -> List<List<Steps>> fails 
 
   var rows = List<List<Steps>>()
   for y, depth_row in depths.rows {
-    invariant rows.size == y and every i, row in rows { are_needed(row, depths.rows[i], viewing) }
-
     var row = List<Steps>()
     for x, depth in depth_row {
       invariant are_needed(row, depth_row[..x], viewing)

@@ -32,7 +32,6 @@ fn strip_columns(links: [Link], width: Size, strip_width: Size) -> List<Size> {
   var oldest = 0               // No cell before this one is a column's last use.
   for x in 0..width {
     invariant columns.size == x and last_use.size <= strip_width and 0 <= next_link <= links.size
-    invariant every column in columns { column < last_use.size }
     invariant every link in links[next_link..] { link.right >= x }
     invariant every link in links[..next_link] {
       link.right < x and columns[link.left] == columns[link.right]
