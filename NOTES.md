@@ -11,3 +11,13 @@
 4. My depths are changed only if some of them don't fit, and then I'm told. What was nearer never ends up farther.
 5. The picture is as large as my depth grid, and holds only values from my strip.
 6. The estimate comes from the picture, and never reports a depth that no matching cells support.
+
+## Other rules that a user would notice
+- Pictures are for looking through, and not for crossed eyes. A depth is that of the point that's seen through its cell from midway between the eyes.
+- A separation is rounded to the nearest cell, and an odd one has its extra cell on the right. The ends of the comfortable range are rounded inward.
+- Surfaces are solid all the way back. If an eye would see two points through one cell, the nearer one has it, so each step in a slope leaves one point without a link.
+- A point within half a separation of the left or right edge has no link.
+- Texture spreads from the left. A cell with nothing to copy takes the column of the strip that has gone unused the longest, so a flat scene uses only the strip's first columns. The strip's rows repeat from the top.
+- A viewing is refused if its range holds fewer than two whole separations, if the range reaches the eye gap, or if the eye gap is over 4,194,304 cells. A depth so near the eyes that it needs more than that many cells counts as being at the eyes.
+- An empty depth grid gives an empty picture. An empty strip is refused.
+- If two separations fit a point equally well, the estimate gives none. With few values in the strip, a point that has no link often gets a depth by chance, most of all near the edges.
