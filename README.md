@@ -55,7 +55,7 @@ There are two demos to start from.
 - **Speed.** A picture of 3840 by 2160 takes about 0.2 s to grow and 2 s to read back.
 
 ## What's proved
-These hold for every call that returns. The proofs treat the texture's values as Ints or as the types in this folder, and all types run the same code.
+These hold for every call that returns. They're proved for a texture of Ints. Other types run the same code, and are only tested.
 - Linked cells hold exactly equal values.
 - A point has a link exactly when no nearer point hides it from either eye and both of its cells are in the picture. That's with lines of sight rounded to whole cells. That they agree with rays traced through a real room is only tested.
 - Every separation is between `narrowest` and `widest`. Working those out from millimeters is only tested.
