@@ -33,6 +33,12 @@ test "a block shortens the repeat, and the strip's rows take turns" {
   expect hidden == [11, 18, 19]  // The block's separation is odd, so its shadows differ by one.
 }
 
+test "a wall that needs exactly the widest comfortable separation is left where it is" {
+  wall = Grid.filled_by(40, 1, (_, _) => 550.0)  // This needs 33 mm, which is 15 cells.
+  made = grow(wall, Viewing(cell_width: 2.2, max_separation: 33.0), letters("abcdefghijklmnop"))
+  expect made.compression is none and made.separations.rows[0].all(cells => cells == 15)
+}
+
 test "depths from the picture itself to the horizon are compressed" {
   made = grow(block(0.0, F64.infinity()), coarse(), letters("abcdefghi"))
   expect made.compression?.too_near == 6 and made.compression?.too_far == 84

@@ -10,6 +10,10 @@ pub const steps_per_cell = 256
 // The most cells between the eyes. It keeps the product of two spans of steps within an Int.
 const max_cells = 1 << 22
 
+// Most lengths aren't exact as floats, so 33.0 / 2.2 comes out just under 15. A number of cells
+// that misses a whole one by less than this share of itself counts as that whole one.
+const float_slack = 1e-14
+
 // A separation in whole cells.
 pub type Separation = Int where 1 <= it <= max_cells
 
@@ -54,6 +58,39 @@ pub fn Viewing.new(
   min_separation: F64 = 22.0,
   max_separation: F64 = 36.0,
 ) -> Viewing fails ViewingProblem {
+  spec is_ordinary = is_ordinary_length(cell_width)
+    and is_ordinary_length(distance)
+    and is_ordinary_length(eye_gap)
+    and is_ordinary_length(min_separation)
+    and is_ordinary_length(max_separation)
+
+  claim if succeeds {
+    result.cell_width == cell_width and result.distance == distance and result.eye_gap == eye_gap
+  }
+
+  // The range is inside the measurements, and never asks the eyes to diverge.
+  claim if succeeds and is_ordinary {
+    F64(result.narrowest) * cell_width >= min_separation * (1.0 - 1e-13)
+      and F64(result.widest) * cell_width <= max_separation * (1.0 + 1e-13)
+      and F64(result.widest) * cell_width < eye_gap
+  }
+
+  // It reaches as far as they allow: one more cell at either end would be outside them.
+  claim if succeeds and is_ordinary {
+    F64(result.narrowest - 1) * cell_width < min_separation
+      and F64(result.widest + 1) * cell_width > max_separation
+  }
+
+  // Measurements with room for two separations are accepted.
+  claim if is_ordinary and max_separation <= 0.999 * eye_gap and eye_gap <= 4e6 * cell_width {
+    every cells: Separation {
+      if F64(cells) * cell_width >= min_separation
+          and F64(cells + 1) * cell_width <= max_separation {
+        succeeds
+      }
+    }
+  }
+
   check_length("cell_width", cell_width)
   check_length("distance", distance)
   check_length("eye_gap", eye_gap)
@@ -63,11 +100,42 @@ pub fn Viewing.new(
   if eye_gap / cell_width > F64(max_cells) { fail :cells_too_small }
 
   // Both ends are rounded inward, to stay comfortable. With one separation, nothing has relief.
-  narrowest = (min_separation / cell_width).ceil().to_int(1, max_cells) else fail :range_too_narrow
-  widest = (max_separation / cell_width).floor().to_int(1, max_cells) else fail :range_too_narrow
+  narrowest = cells_to_cover(min_separation, cell_width) else fail :range_too_narrow
+  widest = cells_within(max_separation, cell_width) else fail :range_too_narrow
   if narrowest >= widest { fail :range_too_narrow }
+
+  // The slack can carry a range that stops just short of the eye gap all the way to it.
+  if F64(widest) * cell_width >= eye_gap { fail :eyes_would_diverge }
   Viewing { cell_width, distance, eye_gap, narrowest, widest }
 }
+
+// Returns the fewest cells that are at least this long, or none if that's too many.
+fn cells_to_cover(length: F64, cell_width: F64) -> Separation? {
+  claim if is_ordinary_length(length) and is_ordinary_length(cell_width) {
+    match result {
+      some(cells) => F64(cells - 1) * cell_width < length
+      none => length > 4e6 * cell_width
+    }
+  }
+
+  cells = max((length / cell_width * (1.0 - float_slack)).ceil(), 1.0)
+  try cells.to_int(1, max_cells)
+}
+
+// Returns the most cells that are at most this long, or none if that's no cells or too many.
+fn cells_within(length: F64, cell_width: F64) -> Separation? {
+  claim if is_ordinary_length(length) and is_ordinary_length(cell_width) {
+    match result {
+      some(cells) => F64(cells + 1) * cell_width > length
+      none => length < cell_width or length > 4e6 * cell_width
+    }
+  }
+
+  try (length / cell_width * (1.0 + float_slack)).floor().to_int(1, max_cells)
+}
+
+// Proofs about rounding need limits. These run from a nanometer to a thousand kilometers.
+spec fn is_ordinary_length(length: F64) -> Bool { 1e-6 <= length <= 1e9 }
 
 fn check_length(name: Str, length: F64) fails ViewingProblem {
   if not (length.is_finite() and length > 0.0) { fail :not_a_length(name) }

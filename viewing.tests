@@ -23,6 +23,39 @@ test "the comfortable range is rounded inward" {
   expect cells_for(viewing, viewing.farthest_depth()) == 17
 }
 
+test "an end of the range that's a whole number of cells is in it" {
+  expect Viewing(cell_width: 2.2, max_separation: 33.0).widest == 15
+  expect Viewing(cell_width: 0.7, min_separation: 21.0).narrowest == 30
+
+  just_two = Viewing(cell_width: 2.2, min_separation: 30.8, max_separation: 33.0)
+  expect (just_two.narrowest, just_two.widest) == (14, 15)
+}
+
+test "an end that misses a whole number of cells by a hair leaves it out" {
+  viewing = Viewing(cell_width: 2.2, min_separation: 22.000_000_001, max_separation: 32.999_999_999)
+  expect (viewing.narrowest, viewing.widest) == (11, 14)
+}
+
+expect Viewing(cell_width: 4.0, min_separation: 5e-324).narrowest == 1
+
+test "the range is what exact arithmetic gives, with its ends on a cell or a micrometer off" {
+  for width in 2..=3000 {
+    for cells in [2, 3, 7, 10, 15, 30, 99] {
+      for nudge in -1..=1 {
+        (least, most) = (cells * width + nudge, (cells + 5) * width + nudge)
+        viewing = Viewing(
+          cell_width: F64(width) / 1000.0,
+          eye_gap: 400.0,
+          min_separation: F64(least) / 1000.0,
+          max_separation: F64(most) / 1000.0,
+        )
+
+        expect (viewing.narrowest, viewing.widest) == (least.ceil_div(width), most / width)
+      }
+    }
+  }
+}
+
 type Micrometers = Int where 1 <= it <= 7000
 
 test "each comfortable separation is within the measurements, and has a depth that needs it" (
@@ -32,7 +65,10 @@ test "each comfortable separation is within the measurements, and has a depth th
   viewing = Viewing(cell_width: F64(width) / 1000.0)
   separation = viewing.narrowest + Int(pick) % (viewing.widest - viewing.narrowest + 1)
   expect 22_000 <= viewing.narrowest * width and viewing.widest * width <= 36_000
+  expect (viewing.narrowest - 1) * width < 22_000 and 36_000 < (viewing.widest + 1) * width
   expect cells_for(viewing, viewing.depth_at(F64(separation))) == separation
+  expect cells_for(viewing, viewing.nearest_depth()) == viewing.narrowest
+  expect cells_for(viewing, viewing.farthest_depth()) == viewing.widest
 }
 
 test "a farther point never needs a narrower separation" (a: F64, b: F64) {
@@ -52,7 +88,9 @@ test "a measurement that isn't a length is named" {
 }
 
 expect Viewing(cell_width: 1.0, eye_gap: 36.0) fails :eyes_would_diverge
+expect Viewing(cell_width: 1.0, max_separation: 63.0.nextafter(0.0)) fails :eyes_would_diverge
 expect Viewing(cell_width: 15.0) fails :range_too_narrow
 expect Viewing(cell_width: 100.0) fails :range_too_narrow
 expect Viewing(cell_width: 1.0, min_separation: 40.0) fails :range_too_narrow
+expect Viewing(cell_width: 1.0, min_separation: 1e300) fails :range_too_narrow
 expect Viewing(cell_width: 1e-9) fails :cells_too_small
