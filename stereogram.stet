@@ -2,13 +2,15 @@
 
 pub module
 
+part proofs/stereogram
+
 import random
 import ./compression { fit, is_comfortable }
 import ./grid
 import ./links { find_links, is_seen, left_cell, link_at, right_cell }
 import ./matching { find_separations, supports }
 import ./texture { spread }
-import ./viewing { Steps, whole_cells }
+import ./viewing { Steps, nearer_is_narrower, whole_cells }
 
 pub type Compression = compression.Compression
 pub type Grid<T: Owned> = grid.Grid<T>
@@ -92,7 +94,8 @@ pub fn grow<T: Owned + Copy>(depths: Grid<F64>, viewing: Viewing, strip: Grid<T>
       every x, separation in row {
         every other_y, other_row in result.separations.rows {
           every other_x, other in other_row {
-            if needs(depths, viewing, x, y) <= needs(depths, viewing, other_x, other_y) {
+            if depths.rows[y][x] <= depths.rows[other_y][other_x]
+                or needs(depths, viewing, x, y) <= needs(depths, viewing, other_x, other_y) {
               separation <= other
             }
           }

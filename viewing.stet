@@ -4,6 +4,8 @@
 // the picture in two places, and its separation is the distance between those. By similar
 // triangles, separation / eye gap = depth / (depth + distance to the picture).
 
+part proofs/viewing
+
 // Separations are worked out in fractions of a cell, so that compression doesn't round them twice.
 pub const steps_per_cell = 256
 
@@ -29,6 +31,8 @@ pub type Viewing {
   pub readonly narrowest: Separation,
   pub readonly widest: Separation,
 } where narrowest < widest
+  claim is_length(@cell_width) and is_length(@distance) and is_length(@eye_gap)
+  claim 0.0 < @eye_gap / @cell_width <= F64(max_cells)
 
 pub type ViewingProblem =
   | not_a_length(Text)  // This names the measurement.
@@ -106,6 +110,8 @@ pub fn Viewing.new(
 
   // The slack can carry a range that stops just short of the eye gap all the way to it.
   if F64(widest) * cell_width >= eye_gap { fail :eyes_would_diverge }
+  prove F64(widest) * cell_width >= 1.0 * cell_width
+  prove eye_gap / cell_width >= cell_width / cell_width
   Viewing { cell_width, distance, eye_gap, narrowest, widest }
 }
 
@@ -137,6 +143,17 @@ fn cells_within(length: F64, cell_width: F64) -> Separation? {
 // Proofs about rounding need limits. These run from a nanometer to a thousand kilometers.
 spec fn is_ordinary_length(length: F64) -> Bool { 1e-6 <= length <= 1e9 }
 
+spec fn is_length(length: F64) -> Bool { length.is_finite() and length > 0.0 }
+
+pub spec fn Viewing.is_ordinary(self) -> Bool {
+  is_ordinary_length(@cell_width) and is_ordinary_length(@distance) and is_ordinary_length(@eye_gap)
+}
+
+// The separation in cells that similar triangles give a depth.
+pub spec fn Viewing.true_separation(self, depth: F64) -> F64 {
+  @eye_gap / @cell_width * depth / (depth + @distance)
+}
+
 fn check_length(name: Str, length: F64) fails ViewingProblem {
   if not (length.is_finite() and length > 0.0) { fail :not_a_length(name) }
 }
@@ -147,6 +164,10 @@ pub fn Viewing.farthest_depth(self) -> F64 { @depth_at(F64(@widest)) }
 
 // Returns the depth that a separation shows, given in cells. From the eye gap up, that's infinity.
 pub fn Viewing.depth_at(self, separation: F64) -> F64 {
+  claim if @is_ordinary() and 0.0 <= separation and separation * @cell_width <= 0.999 * @eye_gap {
+    0.0 <= result <= 1e13 and (@true_separation(result) - separation).abs() <= 1e-4
+  }
+
   share = separation * @cell_width / @eye_gap
   if share >= 1.0 { F64.infinity() } else { @distance * (share / (1.0 - share)) }
 }
@@ -154,11 +175,41 @@ pub fn Viewing.depth_at(self, separation: F64) -> F64 {
 // Returns the separation that a depth needs. It's none for NaN, and for a point that's behind the
 // eyes or all but touching them.
 internal fn Viewing.steps_for(self, depth: F64) -> Steps? {
+  claim if depth >= 0.0 { result is not none }
+  claim if @is_ordinary() and -0.4 * @distance <= depth <= 1e13 {
+    result is some(steps) and (F64(steps) / 256.0 - @true_separation(depth)).abs() <= 0.004
+  }
+
   from_eyes = 1.0 + depth / @distance
   if not (from_eyes > 0.0) { return none }
 
   // In this form it works for an infinite depth, and rounding can't put two depths out of order.
   cells = @eye_gap / @cell_width * (1.0 - 1.0 / from_eyes)
+  prove 0.0 <= @eye_gap / @cell_width
+  prove if depth >= 0.0 { depth / @distance >= 0.0 }
+  prove if depth >= 0.0 { from_eyes >= 1.0 }
+  prove if depth >= 0.0 { 0.0 <= 1.0 / from_eyes <= 1.0 }
+  prove if depth >= 0.0 { 0.0 <= 1.0 - 1.0 / from_eyes <= 1.0 }
+  prove if depth >= 0.0 { 0.0 <= cells <= F64(max_cells) }
+  prove if @is_ordinary() and -0.4 * @distance <= depth <= 1e13 {
+    -0.7 <= 1.0 - 1.0 / from_eyes <= 1.0
+  }
+
+  prove if @is_ordinary() and -0.4 * @distance <= depth <= 1e13 { -3e6 <= cells <= F64(max_cells) }
+  prove if @is_ordinary() and -0.4 * @distance <= depth <= 1e13 {
+    (cells - @true_separation(depth)).abs() <= 1e-6
+  }
+
+  to_steps(cells)
+}
+
+// Rounds a number of cells down to whole steps.
+fn to_steps(cells: F64) -> Steps? {
+  claim if cells.is_nan() { result is none }
+  claim if cells.abs() <= F64(max_cells) {
+    result is some(steps) and (F64(steps) / 256.0 - cells).abs() <= 0.00391
+  }
+
   Steps.of(try (cells * F64(steps_per_cell)).floor().to_int())
 }
 

@@ -16,6 +16,11 @@ test "a point at or behind the eyes has no separation" {
   expect Viewing(cell_width: 0.25).steps_for(depth) is none
 }
 
+test "that holds however far the eyes are from the picture" (distance: F64, depth: F64) {
+  viewing = Viewing(cell_width: 0.25, distance) catch _ { return }
+  expect viewing.steps_for(each(-distance, -distance - depth.abs())) is none
+}
+
 test "the comfortable range is rounded inward" {
   viewing = Viewing(cell_width: 2.1)
   expect (viewing.narrowest, viewing.widest) == (11, 17)
