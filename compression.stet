@@ -41,6 +41,15 @@ pub spec fn is_comfortable(viewing: Viewing, separation: Int) -> Bool {
   viewing.narrowest <= separation <= viewing.widest
 }
 
+// Whether a report counts just the points that don't round to a comfortable separation.
+internal spec fn Compression.counts(self, needed: [List<Steps>], viewing: Viewing) -> Bool {
+  half = steps_per_cell / 2
+  near_limit = viewing.narrowest * steps_per_cell - half
+  far_limit = viewing.widest * steps_per_cell + half
+  @too_near == needed.sum(row => row.count(steps => steps < near_limit))
+    and @too_far == needed.sum(row => row.count(steps => steps >= far_limit))
+}
+
 // Returns the separations to draw, for the ones that a scene needs.
 internal fn fit(needed: [List<Steps>], viewing: Viewing) -> (List<List<Separation>>, Compression?) {
   spec shown = result.0
@@ -60,6 +69,8 @@ internal fn fit(needed: [List<Steps>], viewing: Viewing) -> (List<List<Separatio
       every x, steps in row { shown[y][x] == whole_cells(steps) }
     }
   }
+
+  claim if compression is some(report) { report.counts(needed, viewing) }
 
   // What was nearer never ends up farther, and equal depths stay equal.
   claim every y, row in needed {

@@ -37,6 +37,15 @@ test "the report counts the points of every row" {
   expect compression?.too_near == 2 and compression?.too_far == 3
 }
 
+test "a point that rounds to an end of the range isn't counted" {
+  expect report([9, 10, 10, 16, 16, 16, 17, 17]).too_near == 1
+  expect report([9, 10, 10, 16, 16, 16, 17, 17]).too_far == 2
+
+  // 9.5 cells are 2432 steps, and 16.5 are 4224.
+  (_, compression) = fit([[2431, 2432, 2433, 4222, 4223, 4224]], coarse())
+  expect compression?.too_near == 1 and compression?.too_far == 1
+}
+
 test "undoing a compression is off by no more than its rounding" (needed: List<Steps>) {
   (rows, compression) = fit([needed], coarse())
   report = compression else return

@@ -88,6 +88,11 @@ pub fn grow<T: Owned + Copy>(depths: Grid<F64>, viewing: Viewing, strip: Grid<T>
     }
   }
 
+  // The report counts the points that were too near, and those that were too far.
+  claim if succeeds and result.compression is some(report) {
+    report.counts(all_needs(depths, viewing), viewing)
+  }
+
   // What was nearer never ends up farther.
   claim if succeeds {
     every y, row in result.separations.rows {
@@ -119,6 +124,7 @@ pub fn grow<T: Owned + Copy>(depths: Grid<F64>, viewing: Viewing, strip: Grid<T>
 
 fn needed_steps(depths: Grid<F64>, viewing: Viewing) -> List<List<Steps>> fails GrowProblem {
   claim succeeds == can_draw(depths, viewing)
+  claim if succeeds { result == all_needs(depths, viewing) }
   claim if succeeds { result.size == depths.rows.size }
   claim if succeeds {
     every y, row in result { are_needed(row, depths.rows[y], viewing) }
@@ -267,4 +273,8 @@ spec fn are_needed(row: [Steps], depths: [F64], viewing: Viewing) -> Bool {
 // The separation that a point needs. The claims only use it where there is one.
 spec fn needs(depths: Grid<F64>, viewing: Viewing, x: Int, y: Int) -> Steps {
   viewing.steps_for(depths.rows[y][x]) else 0
+}
+
+spec fn all_needs(depths: Grid<F64>, viewing: Viewing) -> List<List<Steps>> {
+  depths.rows.map(row => row.map(depth => viewing.steps_for(depth) else 0))
 }
