@@ -3,11 +3,14 @@
 // The whole scene is moved, and squeezed evenly if its relief is more than the range can hold.
 // Pinning only the outliers to the ends of the range would flatten them.
 
+part proofs/compression
+
 import ./viewing { Separation, Steps, Viewing, steps_per_cell, whole_cells }
 
 // Maps the separations in low..=high evenly onto start..=start + span.
 internal type Squeeze { low: Steps, high: Steps, start: Steps, span: Int }
   where 0 <= span <= high - low
+  claim @span > 0 or @low == @high
 
 // Reports how a scene was changed to make it comfortable.
 pub type Compression {
@@ -27,6 +30,9 @@ Compression is Shown {
 
 // The share of each difference in separation that's left. It's 1 if the scene was only moved.
 pub fn Compression.relief_kept(self) -> F64 {
+  claim 1e-10 <= result <= 1.000_001
+  claim (result * F64(@squeeze.high - @squeeze.low) - F64(@squeeze.span)).abs() <= 1e-5
+
   needed = @squeeze.high - @squeeze.low
   if needed == 0 { 1.0 } else { F64(@squeeze.span) / F64(needed) }
 }
@@ -50,6 +56,75 @@ internal spec fn Compression.counts(self, needed: [List<Steps>], viewing: Viewin
     and @too_far == needed.sum(row => row.count(steps => steps >= far_limit))
 }
 
+// Whether a report tells how each point was drawn.
+internal spec fn Compression.describes(
+  self,
+  needed: [List<Steps>],
+  shown: [List<Separation>],
+) -> Bool {
+  every y, row in needed {
+    every x, steps in row { @squeeze.draws(steps, shown[y][x]) }
+  }
+}
+
+// Whether a separation is where the even mapping puts a point, give or take its rounding.
+spec fn Squeeze.draws(self, steps: Int, separation: Int) -> Bool {
+  offset = separation * steps_per_cell - @start
+  relief = @high - @low
+  @low <= steps <= @high
+    and if relief == 0 {
+      -128 < offset <= 128
+    } else {
+      -128 * relief < offset * relief - (steps - @low) * @span <= 128 * relief
+    }
+}
+
+// Whether no even mapping into the range keeps more of a scene's relief, or keeps as much and moves
+// it less.
+internal spec fn Compression.is_gentlest(self, needed: [List<Steps>], viewing: Viewing) -> Bool {
+  has_point(needed, @squeeze.low)
+    and has_point(needed, @squeeze.high)
+    and @squeeze.is_gentlest(viewing)
+}
+
+spec fn Squeeze.is_gentlest(self, viewing: Viewing) -> Bool {
+  is_in_range(viewing, @start, @span) and every start: Steps {
+    every span: Steps {
+      if is_in_range(viewing, start, span) and span <= @high - @low {
+        span < @span or (span == @span and (@start - @low).abs() <= (start - @low).abs())
+      }
+    }
+  }
+}
+
+spec fn is_in_range(viewing: Viewing, start: Int, span: Int) -> Bool {
+  viewing.narrowest * steps_per_cell <= start and start + span <= viewing.widest * steps_per_cell
+}
+
+spec fn has_point(rows: [List<Int>], value: Int) -> Bool {
+  any row in rows { row.has(value) }
+}
+
+// Whether a scene is no flatter than it has to be: either it takes up the whole range, or each
+// difference between two points is kept to within a cell.
+internal spec fn keeps_relief(
+  needed: [List<Steps>],
+  shown: [List<Separation>],
+  viewing: Viewing,
+) -> Bool {
+  (has_point(shown, viewing.narrowest) and has_point(shown, viewing.widest))
+    or every y, row in needed {
+      every x, steps in row {
+        every other_y, other_row in needed {
+          every other_x, other in other_row {
+            ((shown[y][x] - shown[other_y][other_x]) * steps_per_cell - (steps - other)).abs()
+              < steps_per_cell
+          }
+        }
+      }
+    }
+}
+
 // Returns the separations to draw, for the ones that a scene needs.
 internal fn fit(needed: [List<Steps>], viewing: Viewing) -> (List<List<Separation>>, Compression?) {
   spec shown = result.0
@@ -71,6 +146,9 @@ internal fn fit(needed: [List<Steps>], viewing: Viewing) -> (List<List<Separatio
   }
 
   claim if compression is some(report) { report.counts(needed, viewing) }
+  claim if compression is some(report) { report.describes(needed, shown) }
+  claim if compression is some(report) { report.is_gentlest(needed, viewing) }
+  claim keeps_relief(needed, shown, viewing)
 
   // What was nearer never ends up farther, and equal depths stay equal.
   claim every y, row in needed {
@@ -95,12 +173,17 @@ internal fn fit(needed: [List<Steps>], viewing: Viewing) -> (List<List<Separatio
   too_near = needed.sum(row => row.count(steps => whole_cells(steps) < viewing.narrowest))
   too_far = needed.sum(row => row.count(steps => whole_cells(steps) > viewing.widest))
   rows = needed.map(row => row.map(steps => squeeze.apply(steps)))
-  (rows, Compression { too_near, too_far, squeeze })
+  report = Compression { too_near, too_far, squeeze }
+  proof gentlest_keeps_relief(report, needed, rows, viewing)
+  (rows, report)
 }
 
 // Keeps as much relief as there's room for, and then moves the scene as little as possible.
 fn Squeeze.new(low: Steps, high: Steps, viewing: Viewing) -> Squeeze {
   require low <= high
+
+  claim result.low == low and result.high == high
+  claim result.is_gentlest(viewing)
 
   narrowest = viewing.narrowest * steps_per_cell
   widest = viewing.widest * steps_per_cell
@@ -110,6 +193,8 @@ fn Squeeze.new(low: Steps, high: Steps, viewing: Viewing) -> Squeeze {
 
 fn Squeeze.apply(self, steps: Steps) -> Separation {
   require @low <= steps <= @high
+
+  claim @draws(steps, result)
 
   offset = if @high == @low { 0 } else { (steps - @low) * @span / (@high - @low) }
   whole_cells(@start + offset)

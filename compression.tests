@@ -54,3 +54,18 @@ test "undoing a compression is off by no more than its rounding" (needed: List<S
     expect error.abs() * report.relief_kept() <= 0.51
   }
 }
+
+type NearbySteps = Int where 0 <= it <= 24 * steps_per_cell
+
+test "the share of relief that's reported is the share that's drawn" (nearby: List<NearbySteps>) {
+  (rows, compression) = fit([nearby.map(steps => Steps(steps))], coarse())
+  report = compression else return
+  for x, steps in nearby {
+    needed = F64(steps - nearby[0]) / F64(steps_per_cell)
+    expect (F64(rows[0][x] - rows[0][0]) - needed * report.relief_kept()).abs() <= 1.01
+  }
+
+  if report.relief_kept() < 1.0 { expect rows[0].has(10) and rows[0].has(16) }
+}
+
+expect report([30, 30]).relief_kept() == 1.0

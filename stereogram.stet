@@ -5,7 +5,7 @@ pub module
 part proofs/stereogram
 
 import random
-import ./compression { fit, is_comfortable }
+import ./compression { fit, is_comfortable, keeps_relief }
 import ./grid
 import ./links { find_links, is_seen, left_cell, link_at, right_cell }
 import ./matching { find_separations, supports }
@@ -91,6 +91,18 @@ pub fn grow<T: Owned + Copy>(depths: Grid<F64>, viewing: Viewing, strip: Grid<T>
   // The report counts the points that were too near, and those that were too far.
   claim if succeeds and result.compression is some(report) {
     report.counts(all_needs(depths, viewing), viewing)
+  }
+
+  // It tells how each point was drawn, and the scene was squeezed and moved no more than it had to
+  // be.
+  claim if succeeds and result.compression is some(report) {
+    report.describes(all_needs(depths, viewing), result.separations.rows)
+      and report.is_gentlest(all_needs(depths, viewing), viewing)
+  }
+
+  // Whatever the report says, the scene isn't flattened.
+  claim if succeeds {
+    keeps_relief(all_needs(depths, viewing), result.separations.rows, viewing)
   }
 
   // What was nearer never ends up farther.
