@@ -210,6 +210,28 @@ pub fn estimate_depth<T: Owned + Equal>(picture: Grid<T>, viewing: Viewing) -> G
 // Estimates the depths from the picture, and undoes any compression, so that they can be compared
 // with the depths that were given. They're only as fine as a whole cell of separation.
 pub fn Stereogram.estimate_depth<T: Owned + Equal>(self) -> Grid<F64?> {
+  spec read = find_separations(@picture, @viewing)
+
+  claim result.width == @picture.width and result.rows.size == @picture.rows.size
+
+  // It's what the picture alone gives, and owes nothing to the separations that were drawn.
+  claim every y, row in result.rows {
+    every x, guess in row {
+      identical(guess, read.rows[y][x].map(cells => @given_depth(cells)))
+    }
+  }
+
+  claim every y, row in result.rows {
+    every x, guess in row {
+      if guess is some(depth) {
+        any separation: Separation {
+          supports(@picture.rows[y], @viewing, x, separation)
+            and identical(depth, @given_depth(separation))
+        }
+      }
+    }
+  }
+
   compression = @compression else return estimate_depth(@picture, @viewing)
   find_separations(@picture, @viewing)
     .map(found => found.map(cells => @viewing.depth_at(compression.undo(cells))))
@@ -270,6 +292,14 @@ spec fn shows<T: Owned>(cells: [T], row: [Separation]) -> Bool {
       identical(cells[left_cell(row, x)], cells[right_cell(row, x)])
     }
   }
+}
+
+// The depth that a separation stands for, in the scene as it was before any compression.
+spec fn Stereogram.given_depth(self, separation: Separation) -> F64 {
+  @viewing.depth_at(match @compression {
+    some(report) => report.undo(separation)
+    none => F64(separation)
+  })
 }
 
 spec fn can_draw(depths: Grid<F64>, viewing: Viewing) -> Bool {

@@ -19,6 +19,11 @@ fn block(near: F64, far: F64) -> Grid<F64> {
   Grid.filled_by(30, 3, (x, y) => if y == 1 and 12 <= x < 18 { near } else { far })
 }
 
+// Lists every point's depth, with a question mark where there's none.
+fn in_millimeters(depths: Grid<F64?>) -> List<Text> {
+  depths.rows.flat_map(row => row.map(depth => depth.map(mm => mm.to_fixed(0)) else "?"))
+}
+
 test "a block shortens the repeat, and the strip's rows take turns" {
   // These depths need 5 cells and 7.5, which rounds to 8.
   made = grow(block(250.0, 500.0), coarse(), letters("abcdefghijkl\nABCDEFGHIJKL"))
@@ -79,6 +84,17 @@ test "a stereogram's own estimate undoes its compression" {
   made = grow(block(125.0, 2000.0), coarse(), letters("abcdefghi"))
   row = made.estimate_depth().rows[1]
   expect [5, 14].map(x => row[x].map(mm => mm.to_fixed(0)) else "?") == ["2000", "125"]
+}
+
+test "after a compression, the estimate still has only the picture to go by" {
+  made = grow(block(125.0, 2000.0), coarse(), letters(each("a", "ab", "abcab", "abcdefghi")))
+  expect made.compression is not none
+
+  // These are the depths before compression that 5, 6, 7 and 8 cells stand for.
+  given = Map.of_pairs([("250", "125"), ("333", "333"), ("438", "750"), ("571", "2000")])
+  seen = in_millimeters(estimate_depth(made.picture, coarse()))
+  expect in_millimeters(made.estimate_depth()) == seen.map(mm => "{given.get(mm) else mm}")
+  expect seen.has("?")
 }
 
 test "the check shows that a strip of one value hides nothing" {
