@@ -71,9 +71,11 @@ pub fn find_links(row: [Separation]) -> List<Link> {
   links
 }
 
+// Returns whether each point has a link.
+//
 // Each eye sees an open surface in order. So a point is hidden exactly when another has overtaken
 // it, and one pass for each eye finds them all.
-fn visible_points(row: [Separation]) -> List<Bool> {
+pub fn visible_points(row: [Separation]) -> List<Bool> {
   claim result.size == row.size
   claim every x in 0..row.size { result[x] == is_seen(row, x) }
 

@@ -7,7 +7,7 @@ part proofs/stereogram
 import random
 import ./compression { fit, is_comfortable, keeps_relief }
 import ./grid
-import ./links { find_links, is_seen, left_cell, link_at, right_cell }
+import ./links { find_links, is_seen, left_cell, link_at, right_cell, visible_points }
 import ./matching { find_separations, supports }
 import ./texture { spread }
 import ./viewing { Steps, nearer_is_narrower, whole_cells }
@@ -255,13 +255,41 @@ Check is Shown {
 // Compares the estimate with what was drawn. A poor score means that the strip is too narrow, or
 // has too few different values.
 pub fn Stereogram.check<T: Owned + Equal>(self) -> Check {
+  claim tallies(result, @separations, find_separations(@picture, @viewing), @picture.height())
+
+  found = find_separations(@picture, @viewing)
   var check = Check { linked: 0, recovered: 0, phantoms: 0 }
-  for y, found in find_separations(@picture, @viewing).rows {
-    links = @links(y)
-    check.linked += links.size
-    check.recovered += links.count(link => found[link.x] == @separations.rows[y][link.x])
-    check.phantoms += found.count(guess => guess is not none)
-      - links.count(link => found[link.x] is not none)
+  for y, drawn in @separations.rows {
+    invariant tallies(check, @separations, found, y)
+
+    row = check_row(drawn, found.rows[y])
+    check.linked += row.linked
+    check.recovered += row.recovered
+    check.phantoms += row.phantoms
+  }
+
+  check
+}
+
+fn check_row(drawn: [Separation], found: [Separation?]) -> Check {
+  require drawn.size == found.size
+
+  claim result.linked == linked_in(drawn, drawn.size)
+  claim result.recovered == recovered_in(drawn, found, drawn.size)
+  claim result.phantoms == phantoms_in(drawn, found, drawn.size)
+
+  var check = Check { linked: 0, recovered: 0, phantoms: 0 }
+  for x, is_linked in visible_points(drawn) {
+    invariant check.linked == linked_in(drawn, x)
+    invariant check.recovered == recovered_in(drawn, found, x)
+    invariant check.phantoms == phantoms_in(drawn, found, x)
+
+    if is_linked {
+      check.linked += 1
+      if found[x] == drawn[x] { check.recovered += 1 }
+    } else if found[x] is not none {
+      check.phantoms += 1
+    }
   }
 
   check
@@ -300,6 +328,40 @@ spec fn Stereogram.given_depth(self, separation: Separation) -> F64 {
     some(report) => report.undo(separation)
     none => F64(separation)
   })
+}
+
+// Whether a check has the right counts for the rows above `height`.
+spec fn tallies(
+  check: Check,
+  drawn: Grid<Separation>,
+  found: Grid<Separation?>,
+  height: Int,
+) -> Bool {
+  require height <= drawn.rows.size == found.rows.size, drawn.width == found.width
+
+  rows = range_list(0, height)
+  check.linked == rows.sum(y => linked_in(drawn.rows[y], drawn.width))
+    and check.recovered == rows.sum(y => recovered_in(drawn.rows[y], found.rows[y], drawn.width))
+    and check.phantoms == rows.sum(y => phantoms_in(drawn.rows[y], found.rows[y], drawn.width))
+}
+
+// These three count the points that are left of column `width`.
+spec fn linked_in(drawn: [Separation], width: Int) -> Int {
+  require width <= drawn.size
+
+  range_list(0, width).count(x => is_seen(drawn, x))
+}
+
+spec fn recovered_in(drawn: [Separation], found: [Separation?], width: Int) -> Int {
+  require width <= drawn.size == found.size
+
+  range_list(0, width).count(x => is_seen(drawn, x) and found[x] == drawn[x])
+}
+
+spec fn phantoms_in(drawn: [Separation], found: [Separation?], width: Int) -> Int {
+  require width <= drawn.size == found.size
+
+  range_list(0, width).count(x => not is_seen(drawn, x) and found[x] is not none)
 }
 
 spec fn can_draw(depths: Grid<F64>, viewing: Viewing) -> Bool {

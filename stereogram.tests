@@ -102,7 +102,47 @@ test "the check shows that a strip of one value hides nothing" {
   expect check.linked == 63 and check.recovered == 0 and check.phantoms > 0
 }
 
+test "a linked point that's misread is neither recovered nor a phantom" {
+  // drawn   88888888855588888888
+  // linked  ....oooo.ooo..oo....
+  // read    ...66555555555585...
+  depths = Grid.filled_by(20, 1, (x, _) => if 9 <= x < 12 { 250.0 } else { 500.0 })
+  made = grow(depths, coarse(), letters("aab"))
+  expect made.check() == Check { linked: 9, recovered: 4, phantoms: 5 }
+}
+
 type Depth = Int where -400 <= it <= 3000
+
+// Counts from what any caller can see: the links, and the depths that the picture shows.
+fn plain_check(made: Stereogram<Int>) -> Check {
+  var check = Check { linked: 0, recovered: 0, phantoms: 0 }
+  for y, row in estimate_depth(made.picture, made.viewing).rows {
+    for x, guess in row {
+      match made.links(y).first_where(link => link.x == x) {
+        some(link) => {
+          check.linked += 1
+          if guess == made.viewing.depth_at(F64(link.right - link.left)) { check.recovered += 1 }
+        }
+        none => if guess is not none { check.phantoms += 1 }
+      }
+    }
+  }
+
+  check
+}
+
+type Shade = Int where 0 <= it <= 2
+
+test "the check agrees with a plain count, however poor the strip" (
+  surfaces: List<(Depth, u8)>,
+  shades: List<Shade>,
+) {
+  var row = List<F64>()
+  for (depth, width) in surfaces { row.grow_by(1 + Int(width) % 12, F64(depth)) }
+  strip = Grid.filled_by(shades.size + 1, 1, (x, _) => Int(shades.get(x) else 0))
+  made = grow(Grid.from_rows([row, row.reversed()]), coarse(), strip)
+  expect made.check() == plain_check(made)
+}
 
 test "any scene reads back exactly, if the strip is wide and repeats nothing" (
   surfaces: List<(Depth, u8)>,
