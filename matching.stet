@@ -30,10 +30,18 @@ pub spec fn supports<T: Equal>(row: [T], viewing: Viewing, x: Int, separation: I
     and row[left] == row[right]
 }
 
+// Whether a separation is the only one that a point's cells support.
+pub spec fn only_supports<T: Equal>(row: [T], viewing: Viewing, x: Int, separation: Int) -> Bool {
+  supports(row, viewing, x, separation) and every other: Separation {
+    if supports(row, viewing, x, other) { other == separation }
+  }
+}
+
 // Returns each point's separation. It's none if nothing matches, or if the best matches are tied.
 pub fn find_separations<T: Owned + Equal>(picture: Grid<T>, viewing: Viewing) -> Grid<Separation?> {
   claim result.width == picture.width and result.rows.size == picture.rows.size
   claim every y, row in result.rows { are_supported(row, picture.rows[y], viewing) }
+  claim every y, row in result.rows { misses_nothing_clear(row, picture.rows[y], viewing) }
 
   // No separation can be as wide as the picture.
   count = max(0, min(viewing.widest + 1, picture.width) - viewing.narrowest)
@@ -52,8 +60,10 @@ fn match_row<T: Equal>(
   edit from_above: [List<Cost>],
 ) -> List<Separation?> {
   require viewing.narrowest + count <= viewing.widest + 1
+  proved require viewing.narrowest + count >= min(viewing.widest + 1, row.size)
 
   claim are_supported(result, row, viewing)
+  claim misses_nothing_clear(result, row, viewing)
 
   evidence = List.filled_by(row.size, x => {
     List.filled_by(count, i => compare(row, x, viewing.narrowest + i))
@@ -68,8 +78,26 @@ fn match_row<T: Equal>(
 
   var found = List<Separation?>.filled(row.size, none), from_right = List.filled(count, Cost(0))
   for x in reverse 0..row.size {
+    invariant found.size == row.size
+    invariant every done in x..row.size {
+      every separation: Separation {
+        if only_supports(row, viewing, done, separation) { found[done] == separation }
+      }
+    }
+
     advance(edit from_right, evidence[x])
     best = cheapest_match(evidence[x], i => from_left[x][i] + from_right[i] + from_above[x][i])
+    prove every separation: Separation {
+      if only_supports(row, viewing, x, separation) { best == separation - viewing.narrowest }
+    } by {
+      prove separation - viewing.narrowest < count
+      prove every i in 0..count {
+        (evidence[x][i] is :same) == supports(row, viewing, x, viewing.narrowest + i)
+      }
+
+      prove is_only_match(evidence[x], separation - viewing.narrowest)
+    }
+
     if best is some(i) { found[x] = Separation(viewing.narrowest + i) }
   }
 
@@ -98,11 +126,21 @@ fn advance(edit costs: [Cost], evidence: [Evidence]) {
 }
 
 // Of the separations whose cells match, returns the position of the one that costs the least.
-fn cheapest_match(evidence: [Evidence], cost_of: fn(Int) -> Int) -> Int? {
+fn cheapest_match(evidence: [Evidence], cost_of: fn(Int) -> u8) -> Int? {
   claim if result is some(i) { 0 <= i < evidence.size and evidence[i] is :same }
+  claim every i in 0..evidence.size {
+    if is_only_match(evidence, i) { result == i }
+  }
 
   var best: Int? = none, least = Int.max_value()
   for i, cells in evidence {
+    invariant if best is some(j) { 0 <= j < i and evidence[j] is :same }
+    invariant every j in 0..evidence.size {
+      if is_only_match(evidence, j) {
+        if j < i { best == j } else { least == Int.max_value() }
+      }
+    }
+
     if cells is not :same { continue }
     cost = cost_of(i)
     if cost <= least {
@@ -119,4 +157,21 @@ pub spec fn are_supported<T: Equal>(found: [Separation?], row: [T], viewing: Vie
   found.size == row.size and every x, guess in found {
     if guess is some(separation) { supports(row, viewing, x, separation) }
   }
+}
+
+// Whether each point whose cells match at just one separation was given that one.
+pub spec fn misses_nothing_clear<T: Equal>(
+  found: [Separation?],
+  row: [T],
+  viewing: Viewing,
+) -> Bool {
+  every x, guess in found {
+    every separation: Separation {
+      if only_supports(row, viewing, x, separation) { guess == separation }
+    }
+  }
+}
+
+spec fn is_only_match(evidence: [Evidence], at: Int) -> Bool {
+  every i, cells in evidence { (cells is :same) == (i == at) }
 }

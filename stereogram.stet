@@ -8,8 +8,8 @@ import random
 import ./compression { fit, is_comfortable, keeps_relief }
 import ./grid
 import ./links { find_links, is_seen, left_cell, link_at, right_cell, visible_points }
-import ./matching { find_separations, supports }
-import ./texture { spread }
+import ./matching { are_supported, find_separations, misses_nothing_clear, only_supports, supports }
+import ./texture { repeats_nothing, spread }
 import ./viewing { Steps, nearer_is_narrower, whole_cells }
 
 pub type Compression = compression.Compression
@@ -68,6 +68,13 @@ pub fn grow<T: Owned + Copy>(depths: Grid<F64>, viewing: Viewing, strip: Grid<T>
       every cell in row {
         any value in strip.rows[y % strip.rows.size] { identical(cell, value) }
       }
+    }
+  }
+
+  // A strip that repeats nothing adds no repeats of its own, within its width.
+  claim if succeeds and every row in strip.rows { repeats_nothing(row) } {
+    every y, row in result.picture.rows {
+      adds_no_repeats(row, result.separations.rows[y], strip.width)
     }
   }
 
@@ -165,6 +172,8 @@ fn grow_row<T: Owned + Copy>(separations: [Separation], strip: [T]) -> List<T> {
     any value in strip { identical(cell, value) }
   }
 
+  claim if repeats_nothing(strip) { adds_no_repeats(result, separations, strip.size) }
+
   spread(find_links(separations), separations.size, strip)
 }
 
@@ -201,6 +210,14 @@ pub fn estimate_depth<T: Owned + Equal>(picture: Grid<T>, viewing: Viewing) -> G
             and identical(depth, viewing.depth_at(F64(separation)))
         }
       }
+    }
+  }
+
+  // It has a depth for just the points whose separations were found.
+  spec read = find_separations(picture, viewing)
+  claim every y, row in result.rows {
+    every x, guess in row {
+      identical(guess, read.rows[y][x].map(cells => viewing.depth_at(F64(cells))))
     }
   }
 
@@ -318,6 +335,18 @@ spec fn shows<T: Owned>(cells: [T], row: [Separation]) -> Bool {
   cells.size == row.size and every x in 0..row.size {
     if is_seen(row, x) {
       identical(cells[left_cell(row, x)], cells[right_cell(row, x)])
+    }
+  }
+}
+
+// Whether only the right cell of a point that both eyes see repeats a value that's fewer than `gap`
+// cells before it.
+spec fn adds_no_repeats<T: Owned>(cells: [T], row: [Separation], gap: Int) -> Bool {
+  every j in 0..cells.size {
+    every i in 0..j {
+      if j - i < gap and identical(cells[i], cells[j]) {
+        any x in 0..row.size { is_seen(row, x) and right_cell(row, x) == j }
+      }
     }
   }
 }

@@ -155,6 +155,78 @@ test "any scene reads back exactly, if the strip is wide and repeats nothing" (
   expect check.recovered == check.linked and check.phantoms == 0
 }
 
+// The comfortable range is from narrowest to widest cells.
+fn ranging(narrowest: Int, widest: Int) -> Viewing {
+  Viewing(1.0, eye_gap: 400.0, min_separation: F64(narrowest), max_separation: F64(widest))
+}
+
+// Whether each linked point reads back as the depth that it shows, and no other point has a depth.
+fn reads_back(made: Stereogram<Int>) -> Bool {
+  for y, row in estimate_depth(made.picture, made.viewing).rows {
+    var expected = List<F64?>.filled(row.size, none)
+    for link in made.links(y) {
+      expected[link.x] = made.viewing.depth_at(F64(link.right - link.left))
+    }
+
+    if row != expected { return false }
+  }
+
+  true
+}
+
+fn good_strip(viewing: Viewing, spare_columns: Size, seed: Int) -> Grid<Int> {
+  shuffled_strip(List.filled_by(viewing.widest + 1 + spare_columns, n => n), height: 2, seed)
+}
+
+type Narrowest = Int where 2 <= it <= 40
+
+test "a good strip reads back exactly in any viewing" (
+  narrowest: Narrowest,
+  extra_cells: u8,
+  spare_columns: u8,
+  seed: Int,
+) {
+  viewing =
+    ranging(narrowest, each(2 * narrowest - 1, narrowest + 1 + extra_cells % (narrowest - 1)))
+
+  // The scene is several repeats wide, and with some overshoot it has to be compressed.
+  overshoot = each(0, 3)
+  var rng = random.new(seed), cells = narrowest
+  depths = Grid.filled_by(4 * viewing.widest, 3, (_, y) => {
+    if rng.below(1 + 4 * y) == 0 {
+      cells = narrowest - overshoot + rng.below(viewing.widest - narrowest + 1 + 2 * overshoot)
+    }
+
+    viewing.depth_at(F64(cells))
+  })
+
+  made = grow(depths, viewing, good_strip(viewing, Size(spare_columns % 4), seed))
+  check = made.check()
+  expect reads_back(made)
+  expect check.linked > 0 and check.recovered == check.linked and check.phantoms == 0
+}
+
+test "a good strip reads back exactly with the default range, in pixels and in letters" {
+  viewing = Viewing(cell_width: each(0.1, 0.265, 1.0, 2.1, 7.0))
+  depths = Grid.filled_by(3 * viewing.widest, 2, (x, _) => {
+    if x / (viewing.widest / 2) % 3 == 1 { 200.0 } else { 500.0 + 400.0 * (F64(x) / 20.0).sin() }
+  })
+
+  expect reads_back(grow(depths, viewing, good_strip(viewing, 0, seed: 1)))
+}
+
+test "in a range that reaches twice its narrowest, a near wall could as well be a far one" {
+  viewing = ranging(5, 10)
+  wall = Grid.filled_by(40, 1, (_, _) => viewing.nearest_depth())
+  expect not reads_back(grow(wall, viewing, good_strip(viewing, 0, seed: 1)))
+}
+
+test "a narrow strip repeats where nothing is linked" {
+  viewing = ranging(5, 9)
+  wall = Grid.filled_by(40, 1, (_, _) => viewing.farthest_depth())
+  expect not reads_back(grow(wall, viewing, Grid.filled_by(each(3, 6), 1, (x, _) => x)))
+}
+
 type MildDepth = Int where 240 <= it <= 600  // These need no compression.
 
 test "of two depths, the nearer is never drawn farther" (row: List<Depth>, mild: List<MildDepth>) {

@@ -13,6 +13,8 @@ pub fn spread<T: Owned + Copy>(links: [Link], width: Size, strip: [T]) -> List<T
     any value in strip { identical(cell, value) }
   }
 
+  claim if repeats_nothing(strip) { is_fresh_elsewhere(result, links, strip.size) }
+
   strip_columns(links, width, strip.size).map(column => strip[column])
 }
 
@@ -26,6 +28,7 @@ fn strip_columns(links: [Link], width: Size, strip_width: Size) -> List<Size> {
   claim result.size == width
   claim every link in links { result[link.left] == result[link.right] }
   claim every column in result { column < strip_width }
+  claim is_fresh_elsewhere(result, links, strip_width)
 
   var columns = List<Size>(), next_link = 0
   var last_use = List<Size>()  // For each column that's been used, the last cell that shows it.
@@ -37,12 +40,24 @@ fn strip_columns(links: [Link], width: Size, strip_width: Size) -> List<Size> {
       link.right < x and columns[link.left] == columns[link.right]
     }
 
+    invariant is_fresh_elsewhere(columns, links, strip_width)
+    invariant 0 <= oldest <= x
+    invariant every used, cell in last_use { oldest <= cell < x and columns[cell] == used }
+    invariant every cell, used in columns { used < last_use.size and cell <= last_use[used] }
+
     var column: Size = last_use.size
     if links.get(next_link) is some(link) and link.right == x {
       column = columns[link.left]
       next_link += 1
     } else if last_use.size == strip_width {
-      while last_use[columns[oldest]] != oldest { oldest += 1 }
+      while last_use[columns[oldest]] != oldest {
+        invariant 0 <= oldest and every cell in last_use { oldest <= cell }
+
+        oldest += 1
+      }
+
+      // Every column has been shown since this one was, each by a different cell.
+      proof pigeonhole_in_range(last_use, cell => cell, oldest, x)
       column = columns[oldest]
     }
 
@@ -51,4 +66,21 @@ fn strip_columns(links: [Link], width: Size, strip_width: Size) -> List<Size> {
   }
 
   columns
+}
+
+pub spec fn repeats_nothing<T: Owned>(strip: [T]) -> Bool {
+  every j in 0..strip.size {
+    every i in 0..j { not identical(strip[i], strip[j]) }
+  }
+}
+
+// Whether only the right end of a link repeats a value that's fewer than `gap` cells before it.
+pub spec fn is_fresh_elsewhere<T: Owned>(cells: [T], links: [Link], gap: Int) -> Bool {
+  every j in 0..cells.size {
+    every i in 0..j {
+      if j - i < gap and identical(cells[i], cells[j]) {
+        any link in links { link.right == j }
+      }
+    }
+  }
 }
