@@ -7,7 +7,7 @@ part proofs/stereogram
 import random
 import ./compression { fit, is_comfortable, keeps_relief }
 import ./grid
-import ./links { find_links, is_seen, left_cell, link_at, right_cell, visible_points }
+import ./links { are_in_order, find_links, is_seen, left_cell, link_at, right_cell, visible_points }
 import ./matching { are_supported, find_separations, misses_nothing_clear, only_supports, supports }
 import ./texture { repeats_nothing, spread }
 import ./viewing { Steps, nearer_is_narrower, whole_cells }
@@ -194,6 +194,8 @@ pub fn Stereogram.links(self, y: Int) -> List<Link> {
   claim every x in 0..row.size {
     if is_seen(row, x) { result.has(link_at(x, row[x])) }
   }
+
+  claim are_in_order(result, @picture.width)
 
   find_links(@separations.rows[y])
 }

@@ -1,5 +1,22 @@
 import random
 
+test "the example in README.md prints what's shown there" {
+  depths = Grid.filled_by(60, 6, (x, y) => if 20 <= x < 40 and 1 <= y < 5 { 350.0 } else { 440.0 })
+  strip = shuffled_strip("abcdefghijklmnopqrstuvwxyz".char_list(), height: 6, seed: 1)
+  made = grow(depths, Viewing(cell_width: 2.1), strip)
+  expect made.picture.to_text() == """
+    ugtmfclkeaqzixugtmfclkeaqzixugtmfclkeaqzixugtmfclkeaqzixugtm
+    byostgcnmkxzeqbyostgcnmkxzbyostgcnmkxzbyostgcnpdmkxzbyostgcn
+    icybsalehqogmuicybsalehqogicybsalehqogicybsalekrhqogicybsale
+    sbktcmfuzodpjysbktcmfuzodpsbktcmfuzodpsbktcmfuenzodpsbktcmfu
+    tqioaspnuxdwjktqioaspnuxdwtqioaspnuxdwtqioaspnlyuxdwtqioaspn
+    mwktpseghaqrfomwktpseghaqrfomwktpseghaqrfomwktpseghaqrfomwkt
+    """
+
+  expect made.compression is none
+  expect "{made.check()}" == "268 of 268 linked points read back, with 0 phantoms"
+}
+
 test "letters are counted in Chars, and print as they were read" {
   grid = letters("añb\n★ c\n")
   expect grid.width == 3 and grid.height() == 2
@@ -70,6 +87,9 @@ test "a picture that's too small for any link is plain texture" {
 expect grow(block(250.0, 500.0), coarse(), letters(each("", "\n"))) fails :empty_strip
 expect grow(block(each(0.0 / 0.0, -500.0), 500.0), coarse(), letters("a")) fails :bad_depth(12, 1)
 
+expect "{GrowProblem.bad_depth(12, 1)}"
+  == "the depth in column 12 of row 1 isn't a place in front of the eyes"
+
 test "the block can be read back from the picture alone, apart from what it hides" {
   made = grow(block(250.0, 500.0), coarse(), letters("abcdefghi"))
   depths = estimate_depth(letters(made.picture.to_text()), coarse())
@@ -109,6 +129,7 @@ test "a linked point that's misread is neither recovered nor a phantom" {
   depths = Grid.filled_by(20, 1, (x, _) => if 9 <= x < 12 { 250.0 } else { 500.0 })
   made = grow(depths, coarse(), letters("aab"))
   expect made.check() == Check { linked: 9, recovered: 4, phantoms: 5 }
+  expect "{made.check()}" == "4 of 9 linked points read back, with 5 phantoms"
 }
 
 type Depth = Int where -400 <= it <= 3000

@@ -21,6 +21,13 @@ test "that holds however far the eyes are from the picture" (distance: F64, dept
   expect viewing.steps_for(each(-distance, -distance - depth.abs())) is none
 }
 
+test "the defaults are those in README.md" {
+  viewing = Viewing(cell_width: 1.0)
+  expect (viewing.distance, viewing.eye_gap) == (500.0, 63.0)
+  expect (viewing.narrowest, viewing.widest) == (22, 36)
+  expect viewing.nearest_depth().round() == 268.0 and viewing.farthest_depth().round() == 667.0
+}
+
 test "the comfortable range is rounded inward" {
   viewing = Viewing(cell_width: 2.1)
   expect (viewing.narrowest, viewing.widest) == (11, 17)
@@ -99,3 +106,8 @@ expect Viewing(cell_width: 100.0) fails :range_too_narrow
 expect Viewing(cell_width: 1.0, min_separation: 40.0) fails :range_too_narrow
 expect Viewing(cell_width: 1.0, min_separation: 1e300) fails :range_too_narrow
 expect Viewing(cell_width: 1e-9) fails :cells_too_small
+
+test "the eyes can be 4,194,304 cells apart, and no more" {
+  expect cells_for(Viewing(cell_width: 1.0, eye_gap: 4_194_304.0), F64.infinity()) == 4_194_304
+  expect Viewing(cell_width: 1.0, eye_gap: 4_194_305.0) fails :cells_too_small
+}
