@@ -84,6 +84,8 @@ pub fn visible_points(row: [Separation]) -> List<Bool> {
     invariant is_visible.size == x and last_left >= -1
     invariant every i in 0..x { left_cell(row, i) <= last_left }
     invariant last_left == -1 or any i in 0..x { left_cell(row, i) == last_left }
+
+    // This pass only tries the left eye.
     invariant every i in 0..x { is_visible[i] == left_eye_sees(row, i) }
 
     left = link_at(x, separation).left

@@ -78,7 +78,6 @@ fn match_row<T: Equal>(
 
   var found = List<Separation?>.filled(row.size, none), from_right = List.filled(count, Cost(0))
   for x in reverse 0..row.size {
-    invariant found.size == row.size
     invariant every done in x..row.size {
       every separation: Separation {
         if only_supports(row, viewing, done, separation) { found[done] == separation }
@@ -90,7 +89,6 @@ fn match_row<T: Equal>(
     prove every separation: Separation {
       if only_supports(row, viewing, x, separation) { best == separation - viewing.narrowest }
     } by {
-      prove separation - viewing.narrowest < count
       prove every i in 0..count {
         (evidence[x][i] is :same) == supports(row, viewing, x, viewing.narrowest + i)
       }
@@ -134,13 +132,6 @@ fn cheapest_match(evidence: [Evidence], cost_of: fn(Int) -> u8) -> Int? {
 
   var best: Int? = none, least = Int.max_value()
   for i, cells in evidence {
-    invariant if best is some(j) { 0 <= j < i and evidence[j] is :same }
-    invariant every j in 0..evidence.size {
-      if is_only_match(evidence, j) {
-        if j < i { best == j } else { least == Int.max_value() }
-      }
-    }
-
     if cells is not :same { continue }
     cost = cost_of(i)
     if cost <= least {

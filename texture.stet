@@ -40,7 +40,6 @@ fn strip_columns(links: [Link], width: Size, strip_width: Size) -> List<Size> {
       link.right < x and columns[link.left] == columns[link.right]
     }
 
-    invariant is_fresh_elsewhere(columns, links, strip_width)
     invariant 0 <= oldest <= x
     invariant every used, cell in last_use { oldest <= cell < x and columns[cell] == used }
     invariant every cell, used in columns { used < last_use.size and cell <= last_use[used] }
@@ -50,11 +49,7 @@ fn strip_columns(links: [Link], width: Size, strip_width: Size) -> List<Size> {
       column = columns[link.left]
       next_link += 1
     } else if last_use.size == strip_width {
-      while last_use[columns[oldest]] != oldest {
-        invariant 0 <= oldest and every cell in last_use { oldest <= cell }
-
-        oldest += 1
-      }
+      while last_use[columns[oldest]] != oldest { oldest += 1 }
 
       // Every column has been shown since this one was, each by a different cell.
       proof pigeonhole_in_range(last_use, cell => cell, oldest, x)

@@ -110,6 +110,8 @@ pub fn Viewing.new(
 
   // The slack can carry a range that stops just short of the eye gap all the way to it.
   if F64(widest) * cell_width >= eye_gap { fail :eyes_would_diverge }
+
+  // So the eyes are at least a cell apart.
   prove F64(widest) * cell_width >= 1.0 * cell_width
   prove eye_gap / cell_width >= cell_width / cell_width
   Viewing { cell_width, distance, eye_gap, narrowest, widest }
@@ -145,12 +147,12 @@ spec fn is_ordinary_length(length: F64) -> Bool { 1e-6 <= length <= 1e9 }
 
 spec fn is_length(length: F64) -> Bool { length.is_finite() and length > 0.0 }
 
-pub spec fn Viewing.is_ordinary(self) -> Bool {
+spec fn Viewing.is_ordinary(self) -> Bool {
   is_ordinary_length(@cell_width) and is_ordinary_length(@distance) and is_ordinary_length(@eye_gap)
 }
 
 // The separation in cells that similar triangles give a depth.
-pub spec fn Viewing.true_separation(self, depth: F64) -> F64 {
+spec fn Viewing.true_separation(self, depth: F64) -> F64 {
   @eye_gap / @cell_width * depth / (depth + @distance)
 }
 
@@ -175,8 +177,10 @@ pub fn Viewing.depth_at(self, separation: F64) -> F64 {
 // Returns the separation that a depth needs. It's none for NaN, and for a point that's behind the
 // eyes or all but touching them.
 internal fn Viewing.steps_for(self, depth: F64) -> Steps? {
+  spec is_moderate = @is_ordinary() and -0.4 * @distance <= depth <= 1e13
+
   claim if depth >= 0.0 { result is not none }
-  claim if @is_ordinary() and -0.4 * @distance <= depth <= 1e13 {
+  claim if is_moderate {
     result is some(steps) and (F64(steps) / 256.0 - @true_separation(depth)).abs() <= 0.004
   }
 
@@ -185,27 +189,24 @@ internal fn Viewing.steps_for(self, depth: F64) -> Steps? {
 
   // In this form it works for an infinite depth, and rounding can't put two depths out of order.
   cells = @eye_gap / @cell_width * (1.0 - 1.0 / from_eyes)
-  prove 0.0 <= @eye_gap / @cell_width
-  prove if depth >= 0.0 { depth / @distance >= 0.0 }
-  prove if depth >= 0.0 { from_eyes >= 1.0 }
-  prove if depth >= 0.0 { 0.0 <= 1.0 / from_eyes <= 1.0 }
-  prove if depth >= 0.0 { 0.0 <= 1.0 - 1.0 / from_eyes <= 1.0 }
-  prove if depth >= 0.0 { 0.0 <= cells <= F64(max_cells) }
-  prove if @is_ordinary() and -0.4 * @distance <= depth <= 1e13 {
-    -0.7 <= 1.0 - 1.0 / from_eyes <= 1.0
+
+  // Behind the picture, a separation is between 0 and the eye gap, so it fits in Steps.
+  prove if depth >= 0.0 { 0.0 <= cells <= F64(max_cells) } by {
+    prove depth / @distance >= 0.0
+    prove from_eyes >= 1.0
+    prove 0.0 <= 1.0 / from_eyes <= 1.0
+    prove 0.0 <= 1.0 - 1.0 / from_eyes <= 1.0
   }
 
-  prove if @is_ordinary() and -0.4 * @distance <= depth <= 1e13 { -3e6 <= cells <= F64(max_cells) }
-  prove if @is_ordinary() and -0.4 * @distance <= depth <= 1e13 {
-    (cells - @true_separation(depth)).abs() <= 1e-6
-  }
-
+  // So does one for a point that's not far in front of it.
+  prove if is_moderate { -0.7 <= 1.0 - 1.0 / from_eyes <= 1.0 }
+  prove if is_moderate { -3e6 <= cells <= F64(max_cells) }
+  prove if is_moderate { (cells - @true_separation(depth)).abs() <= 1e-6 }
   to_steps(cells)
 }
 
 // Rounds a number of cells down to whole steps.
 fn to_steps(cells: F64) -> Steps? {
-  claim if cells.is_nan() { result is none }
   claim if cells.abs() <= F64(max_cells) {
     result is some(steps) and (F64(steps) / 256.0 - cells).abs() <= 0.00391
   }

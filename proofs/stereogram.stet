@@ -88,10 +88,6 @@ proof fn row_reads_back(
   } by {
     only_links_match(cells, row, viewing, gap, x - separation / 2, x - separation / 2 + separation)
   }
-
-  prove every x in 0..row.size {
-    if is_seen(row, x) { only_supports(cells, viewing, x, row[x]) }
-  }
 }
 
 // Two equal cells that are within the widest separation are the two ends of one link.

@@ -33,7 +33,6 @@ proof fn to_steps_keeps_order(fewer: F64, more: F64) {
   claim if fewer <= more and to_steps(fewer) is some(a) and to_steps(more) is some(b) { a <= b }
 
   if fewer <= more and to_steps(fewer) is not none and to_steps(more) is not none {
-    prove fewer * 256.0 <= more * 256.0
     prove (fewer * 256.0).floor() <= (more * 256.0).floor()
   }
 }
