@@ -39,7 +39,7 @@ There are two demos to start from.
 | Call | What it does |
 |-|-|
 | `Viewing(cell_width, distance: 500.0, eye_gap: 63.0, min_separation: 22.0, max_separation: 36.0)` | Says how the picture will be seen. The last two are the comfortable range, which `narrowest` and `widest` give in cells. |
-| `viewing.nearest_depth()`, `viewing.farthest_depth()` | Give the depths between which nothing is compressed: roughly 280 and 650 by default. |
+| `viewing.nearest_depth()`, `viewing.farthest_depth()` | Give the depths between which nothing is compressed: roughly 270 and 670 by default, or a little inside those with coarse cells. |
 | `Grid.filled_by(width, height, cell)`, `Grid.from_rows(rows)` | Make a grid. It has `rows[y][x]`, `width`, `height()`, `map(f)` and `to_text()`. |
 | `letters(text)`, `shuffled_strip(values, height, seed)` | Make a strip. Any other grid will do too. |
 | `grow(depths, viewing, strip)` | Returns a `Stereogram`, whose `picture` has a cell for each depth. |
@@ -51,16 +51,39 @@ There are two demos to start from.
 
 - **Depths** are millimeters behind the picture, so larger is farther. Scale a map of 0 to 1 first, or it will be flat. They may be negative or infinite, but `grow` fails for NaN and for a point at or behind the eyes.
 - **Compression** applies to the whole scene, if any of it is out of range. The scene is moved as little as possible, and its separations are squeezed evenly if it's still too deep.
-- **A good strip** is wider than `viewing.widest`, and repeats no value within a row. Then every linked point reads back exactly, as long as `max_separation` is under twice `min_separation`. Any strip with a cell in it is accepted, and `check()` shows how well it works.
+- **A good strip** is wider than `viewing.widest`, and repeats no value within a row. Then every linked point reads back exactly, as long as `viewing.widest` is under twice `viewing.narrowest`, as it is by default. NaN matches nothing, so it can't be read back. Any strip with a cell in it is accepted, and `check()` shows how well it works.
 - **Speed.** A picture of 3840 by 2160 takes about 0.2 s to grow and 2 s to read back.
 
 ## What's proved
 These hold for every call that returns. They're proved for a texture of Ints. Other types run the same code, and are only tested.
-- Linked cells hold exactly equal values.
-- A point has a link exactly when no nearer point hides it from either eye and both of its cells are in the picture. That's with lines of sight rounded to whole cells. That they agree with rays traced through a real room is only tested.
-- Every separation is between `narrowest` and `widest`. Working those out from millimeters is only tested.
-- A compression is reported exactly when some point needs a separation outside that range. Otherwise each point gets the one that it needs. Compression never reverses the order of two separations. The separation that a depth needs, and the numbers in the report, are only tested.
-- The picture is the size of the depth grid, and each row holds only values from its row of the strip.
-- `estimate_depth(picture, viewing)` gives a point a depth only if its two cells match at that depth's separation, and that's a comfortable one.
 
-How much the estimate recovers is only tested: everything with a good strip, and 94% of a dome made of black and white dots. So are undoing a compression and the counts in `check()`. Indexes and arithmetic that the compiler couldn't prove safe are checked at run time.
+**The picture**
+- Linked cells hold exactly equal values.
+- A point has a link exactly when no nearer point hides it from either eye and both of its cells are in the picture. That's with lines of sight rounded to whole cells.
+- The picture is the size of the depth grid, and each row holds only values from its row of the strip.
+- Every separation is between `narrowest` and `widest`, and a nearer depth is never drawn with a wider separation than a farther one.
+- If the strip isn't empty, `grow` accepts all depths from 0 to infinity.
+
+**Compression**
+- It's reported exactly when some point needs a separation that rounds to outside the range. Otherwise each point gets the one that it needs. `too_near` and `too_far` count just those points.
+- It's even, keeps as much relief as the range has room for, and then moves the scene as little as it can. So either the scene takes up the whole range, or each difference between two points is kept to within a cell. One stray point can still use up most of that range.
+- Each difference is drawn as `relief_kept()` times what it was, to within 1.01 cells. Undoing a compression gives back the separation that a point needed, to within 0.51 cells divided by `relief_kept()`.
+
+**Reading back**
+- Both kinds of `estimate_depth` give a point a depth only if its two cells match at a comfortable separation, and always if they match at just one. `made.estimate_depth()` reads the same separations as the picture alone gives, and then undoes the compression.
+- With a good strip, in any scene and any viewing whose `widest` is under twice its `narrowest`, every linked point reads back with the separation that it was drawn with, and no other point gets a depth.
+- The three counts in `check()` are exact.
+
+**Millimeters.** These are proved for measurements from a nanometer to a thousand kilometers.
+- `narrowest` and `widest` are inside `min_separation` and `max_separation`, to 1 part in 10^13, and one more cell at either end would be outside them. `widest` is under the eye gap.
+- A viewing with room for two separations is accepted, if its range stops at 99.9% of the eye gap and that gap is at most 4 million cells.
+- The separation that a depth needs follows similar triangles, to 0.004 of a cell. That's for depths up to 10^13 mm, and no more than 40% of the way from the picture to the eyes. For separations from 0 to 99.9% of the eye gap, so does the depth that one shows.
+- If the range stops at 99.9% of the eye gap, a scene between `nearest_depth()` and `farthest_depth()` isn't compressed.
+
+## What's only tested
+- That the links agree with rays traced through a real room.
+- Which separation the estimate picks when several match, and so how much it recovers from a poor strip: 94% of a dome made of black and white dots.
+- A few measurements and depths beyond the limits above, and that NaN and a point at or behind the eyes are refused.
+- Which value of the strip a fresh cell takes, `letters`, `shuffled_strip`, the helpers that fill and print a grid, and the wording of the reports.
+
+Indexes and arithmetic that the compiler couldn't prove safe are checked at run time.
