@@ -84,6 +84,11 @@ test "a picture that's too small for any link is plain texture" {
   expect made.picture.rows == Grid.filled_by(width, height, (x, _) => Char("abcdef"[x])).rows
 }
 
+test "a picture with no rows can be checked, however wide it is" {
+  made = grow(Grid.filled_by(1 << 56, 0, (_, _) => 300.0), coarse(), letters("abcdefghi"))
+  expect made.check() == Check { linked: 0, recovered: 0, phantoms: 0 }
+}
+
 expect grow(block(250.0, 500.0), coarse(), letters(each("", "\n"))) fails :empty_strip
 expect grow(block(each(0.0 / 0.0, -500.0), 500.0), coarse(), letters("a")) fails :bad_depth(12, 1)
 
