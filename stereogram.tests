@@ -1,4 +1,5 @@
 import random
+import tasks
 
 test "the example in README.md prints what's shown there" {
   depths = Grid.filled_by(60, 6, (x, y) => if 20 <= x < 40 and 1 <= y < 5 { 350.0 } else { 440.0 })
@@ -87,6 +88,21 @@ test "a picture that's too small for any link is plain texture" {
 test "a picture with no rows can be checked, however wide it is" {
   made = grow(Grid.filled_by(1 << 56, 0, (_, _) => 300.0), coarse(), letters("abcdefghi"))
   expect made.check() == Check { linked: 0, recovered: 0, phantoms: 0 }
+}
+
+test "a grid with no cells takes little memory in any call, whatever its shape and the viewing" (
+  length: Size,
+) {
+  (width, height) = each((length, 0), (0, length % 100))
+  viewing = Viewing(cell_width: each(7.0, 0.265, 0.000_02))
+  tasks.isolated(limits: tasks.Limits { memory: 16 << 20 }, () => {
+    made = grow(Grid.filled_by(width, height, (_, _) => 300.0), viewing, letters("abc"))
+    expect made.check() == Check { linked: 0, recovered: 0, phantoms: 0 }
+    expect made.picture.to_text().is_blank()
+    for read in [made.estimate_depth(), estimate_depth(made.picture, viewing)] {
+      expect read.width == width and read.height() == height
+    }
+  })
 }
 
 expect grow(block(250.0, 500.0), coarse(), letters(each("", "\n"))) fails :empty_strip
