@@ -43,6 +43,9 @@ pub fn find_separations<T: Owned + Equal>(picture: Grid<T>, viewing: Viewing) ->
   claim every y, row in result.rows { are_supported(row, picture.rows[y], viewing) }
   claim every y, row in result.rows { misses_nothing_clear(row, picture.rows[y], viewing) }
 
+  // Paths take memory for each column, and with no rows a picture can have any number of those.
+  if picture.rows.is_empty() { return Grid.new(picture.width, []) }
+
   // No separation can be as wide as the picture.
   count = max(0, min(viewing.widest + 1, picture.width) - viewing.narrowest)
   var from_above = List.filled(picture.width, List.filled(count, Cost(0)))
