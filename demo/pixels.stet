@@ -10,7 +10,8 @@ data Color { red: u8, green: u8, blue: u8 }
 
 fn main() {
   viewing = Viewing(cell_width: 0.265)  // That's 96 pixels to the inch.
-  made = grow(Grid.filled_by(width, height, scene_depth), viewing, confetti(viewing.widest + 1))
+  strip = confetti(viewing.widest + 1, height)
+  made = grow(Grid.filled_by(width, height, scene_depth), viewing, strip)
   if made.compression is some(report) { Console.print("{report}") }
   Console.print("{made.check()}")
 
@@ -33,11 +34,11 @@ fn bulge(offset: F64, radius: F64) -> F64? {
 
 // Specks of color, with a grain that makes nearly every pixel different. Larger specks would bend
 // visibly around the shape, and give it away.
-fn confetti(strip_width: Size) -> Grid<Color> {
+fn confetti(strip_width: Size, strip_height: Size) -> Grid<Color> {
   palette = [(20, 40, 75), (25, 120, 130), (200, 165, 80), (195, 80, 55), (200, 195, 175)]
   var rng = random.new(1)
-  specks = Grid.filled_by(strip_width / 2 + 1, height / 2, (_, _) => rng.below(palette.size))
-  Grid.filled_by(strip_width, height, (x, y) => {
+  specks = Grid.filled_by(strip_width / 2 + 1, strip_height / 2, (_, _) => rng.below(palette.size))
+  Grid.filled_by(strip_width, strip_height, (x, y) => {
     (red, green, blue) = palette[specks.rows[y / 2][x / 2]]
     Color {
       red: u8(red + rng.below(50)),

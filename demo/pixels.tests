@@ -4,3 +4,5 @@ test "a bitmap has its header, and then its rows from the bottom" {
   expect file.le32(18) == 1 and file.le32(22) == 2
   expect file[54..] == [9, 7, 1, 0, 9, 7, 0, 0]
 }
+
+expect confetti(136, 675).height() == 675
