@@ -6,3 +6,8 @@ test "a bitmap has its header, and then its rows from the bottom" {
 }
 
 expect confetti(136, 675).height() == 675
+
+test "confetti fills a strip of any size" (columns: u8, rows: u8) {
+  strip = confetti(columns, rows)
+  expect strip.width == columns and strip.height() == rows
+}
