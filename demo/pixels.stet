@@ -37,7 +37,8 @@ fn bulge(offset: F64, radius: F64) -> F64? {
 fn confetti(strip_width: Size, strip_height: Size) -> Grid<Color> {
   palette = [(20, 40, 75), (25, 120, 130), (200, 165, 80), (195, 80, 55), (200, 195, 175)]
   var rng = random.new(1)
-  specks = Grid.filled_by(strip_width / 2 + 1, strip_height / 2, (_, _) => rng.below(palette.size))
+  specks =
+    Grid.filled_by(strip_width / 2 + 1, strip_height.ceil_div(2), (_, _) => rng.below(palette.size))
   Grid.filled_by(strip_width, strip_height, (x, y) => {
     (red, green, blue) = palette[specks.rows[y / 2][x / 2]]
     Color {
