@@ -6,3 +6,4 @@ test "filled_by passes the column and then the row" {
 
 expect Grid.from_rows([[1], [2, 3]]) fails UnevenRows { row: 1, size: 2, expected: 1 }
 expect "{UnevenRows { row: 1, size: 2, expected: 3 }}" == "row 1 has 2 cells, but row 0 has 3"
+expect "{UnevenRows { row: 2, size: 1, expected: 3 }}" == "row 2 has 1 cell, but row 0 has 3"
