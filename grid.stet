@@ -8,7 +8,9 @@ pub type Grid<T: Owned> { pub readonly width: Size, pub readonly rows: List<List
 pub data UnevenRows { row: Int, size: Int, expected: Int }
 
 UnevenRows is Shown {
-  fn text(self) -> Text { "row {@row} has {@size} cells, but row 0 has {@expected}" }
+  fn text(self) -> Text {
+    "row {@row} has {@size.with_noun("cell", "cells")}, but row 0 has {@expected}"
+  }
 }
 
 pub fn Grid.from_rows(take rows: List<List<T>>) -> Grid<T> fails UnevenRows {
