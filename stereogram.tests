@@ -127,6 +127,12 @@ test "a stereogram's own estimate undoes its compression" {
   expect [5, 14].map(x => row[x].map(mm => mm.to_fixed(0)) else "?") == ["2000", "125"]
 }
 
+test "undoing a compression brings back a point in front of the picture" {
+  near = each(-499, -460, -100, -1)
+  row = grow(block(F64(near), 500.0), coarse(), letters("abcdefghi")).estimate_depth().rows[1]
+  expect [5, 14].map(x => row[x].map(mm => mm.to_fixed(0)) else "?") == ["500", "{near}"]
+}
+
 test "after a compression, the estimate still has only the picture to go by" {
   made = grow(block(125.0, 2000.0), coarse(), letters(each("a", "ab", "abcab", "abcdefghi")))
   expect made.compression is not none

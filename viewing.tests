@@ -11,6 +11,16 @@ test "separations follow similar triangles" {
   expect viewing.depth_at(120.0) == F64.infinity()
 }
 
+// The claims stop short of both ends, where a point is close to the eyes or to the horizon.
+test "depths and separations follow similar triangles, from the eyes to the horizon" (pick: u32) {
+  eye_gap = each(9, 238, 6300, 4_000_000)  // In cells.
+  cells = each(-4_194_303, -1, eye_gap - 1, eye_gap - 1 - Int(pick) % (eye_gap + 4_194_303))
+  viewing = Viewing(1.0, eye_gap: F64(eye_gap), min_separation: 2.0, max_separation: 3.0)
+  depth = 500.0 * F64(cells) / F64(eye_gap - cells)
+  expect cells_for(viewing, depth) == cells
+  expect (viewing.depth_at(F64(cells)) - depth).abs() <= 1e-9 * depth.abs()
+}
+
 test "a point at or behind the eyes has no separation" {
   depth = each(-500.0, -499.999999, -501.0, -F64.infinity(), 0.0 / 0.0)
   expect Viewing(cell_width: 0.25).steps_for(depth) is none
