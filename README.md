@@ -62,7 +62,7 @@ These hold for every call that returns. They're proved for a texture of Ints. Ot
 - A point has a link exactly when no nearer point hides it from either eye and both of its cells are in the picture. That's with lines of sight rounded to whole cells.
 - The picture is the size of the depth grid, and each row holds only values from its row of the strip.
 - Every separation is between `narrowest` and `widest`, and a nearer depth is never drawn with a wider separation than a farther one.
-- If the strip isn't empty, `grow` accepts all depths from 0 to infinity.
+- If the strip isn't empty, `grow` accepts all depths from 0 to infinity. It always refuses NaN, and a point at or behind the eyes.
 
 **Compression**
 - It's reported exactly when some point needs a separation that rounds to outside the range. Otherwise each point gets the one that it needs. `too_near` and `too_far` count just those points.
@@ -83,7 +83,7 @@ These hold for every call that returns. They're proved for a texture of Ints. Ot
 ## What's only tested
 - That the links agree with rays traced through a real room.
 - Which separation the estimate picks when several match, and so how much it recovers from a poor strip: 94% of a dome made of black and white dots.
-- A few measurements and depths beyond the limits above, and that NaN and a point at or behind the eyes are refused.
+- A few measurements beyond the limits above, and the geometry closer to the eyes or the horizon than those. That includes accepting a point in front of the picture, and reading it back.
 - Which value of the strip a fresh cell takes, `letters`, `shuffled_strip`, the helpers that fill and print a grid, and the wording of the reports.
 
 Indexes and arithmetic that the compiler couldn't prove safe are checked at run time.

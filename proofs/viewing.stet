@@ -37,6 +37,19 @@ proof fn to_steps_keeps_order(fewer: F64, more: F64) {
   }
 }
 
+// NaN has no separation, and nor has a point at or behind the eyes. So `grow` refuses them.
+pub proof fn behind_the_eyes_is_refused(viewing: Viewing, depth: F64) {
+  require depth.is_nan() or depth <= -viewing.distance
+
+  claim viewing.steps_for(depth) is none
+
+  if depth <= -viewing.distance {
+    prove depth / viewing.distance <= -viewing.distance / viewing.distance
+    prove -viewing.distance / viewing.distance == -1.0
+    prove 1.0 + depth / viewing.distance <= 0.0
+  }
+}
+
 // A scene that stays between nearest_depth and farthest_depth needs no compression.
 pub proof fn between_the_ends_fits(viewing: Viewing, depth: F64) {
   require viewing.is_ordinary(), F64(viewing.widest) * viewing.cell_width <= 0.999 * viewing.eye_gap
