@@ -16,7 +16,8 @@
 - Pictures are for looking through, and not for crossed eyes. A depth is that of the point that's seen through its cell from midway between the eyes.
 - A separation is rounded to the nearest cell, and an odd one has its extra cell on the right. The ends of the comfortable range are rounded inward, but one that misses a whole number of cells by under 1 part in 10^14 counts as that number, since a length such as 2.2 isn't exact as a float.
 - A point is too near or too far only if its separation is outside the range after that rounding.
-- Surfaces are solid all the way back. If an eye would see two points through one cell, the nearer one has it, so each step in a slope leaves one point without a link.
+- Surfaces are solid all the way back. If an eye would see two points through one cell, the nearer one has it, so in a slope every second step of one cell leaves a point without a link.
+- What's hidden is judged in the scene as it's drawn. A compressed scene is shallower, so a point that was hidden as I gave it may have a link.
 - A point within half a separation of the left or right edge has no link.
 - Texture spreads from the left. A cell with nothing to copy takes the column of the strip that has gone unused the longest, so a flat scene uses only the strip's first columns. The strip's rows repeat from the top.
 - A viewing is refused if its range holds fewer than two whole separations, if the range reaches the eye gap, or if the eye gap is over 4,194,304 cells. A depth so near the eyes that it needs more than that many cells counts as being at the eyes.

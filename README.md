@@ -59,7 +59,7 @@ These hold for every call that returns. They're proved for a texture of Ints. Ot
 
 **The picture**
 - Linked cells hold exactly equal values.
-- A point has a link exactly when no nearer point hides it from either eye and both of its cells are in the picture. That's with lines of sight rounded to whole cells.
+- A point has a link exactly when no nearer point hides it from either eye and both of its cells are in the picture. That's in the scene as it's drawn, after any compression, and with lines of sight rounded to whole cells.
 - The picture is the size of the depth grid, and each row holds only values from its row of the strip.
 - Every separation is between `narrowest` and `widest`, and a nearer depth is never drawn with a wider separation than a farther one.
 - If the strip isn't empty, `grow` accepts all depths from 0 to infinity. It always refuses NaN, and a point at or behind the eyes.

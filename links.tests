@@ -26,6 +26,12 @@ test "the back of a narrow slot is hidden, and the middle of a wide one isn't" {
   expect drawn(wall_with_post(4, 8, [10, 11, 12, 13, 14])) == "..oooooooo..o..ooooooo.."
 }
 
+test "every second step in a slope costs a link, whichever way it leans" {
+  slope: List<Separation> = List.filled_by(25, x => 2 + x / 5)
+  expect drawn(slope) == ".ooooooooo.ooooooooo.o..."
+  expect drawn(slope.reversed()) == "...oooooo.ooooooooo.oooo."
+}
+
 test "a post beyond the last line of sight hides nothing" {
   expect drawn([6, 6, 6, 6, 6, 6, 6, 6, 6, 6]) == "...oooo..."
   expect drawn([6, 6, 6, 6, 6, 6, 6, 6, 6, 1]) == "...oooo..."

@@ -284,6 +284,52 @@ test "of two depths, the nearer is never drawn farther" (row: List<Depth>, mild:
   expect order.map(x => drawn[x]).is_sorted()
 }
 
+// The column in which the ray from an eye to point x crosses a plane at some depth. Eyes are in
+// millimeters from their midpoint, and columns are as they're seen from there.
+fn ray_column(row: [F64], x: Int, eye: F64, plane: F64) -> F64 {
+  (distance, cell_width) = (coarse().distance, coarse().cell_width)
+  across = F64(x) * cell_width * (distance + row[x]) / distance
+  at_plane = eye + (across - eye) * (distance + plane) / (distance + row[x])
+  at_plane * distance / (distance + plane) / cell_width
+}
+
+// By how many columns the rays from both eyes to point x miss every nearer point.
+fn clearance(row: [F64], x: Int) -> F64 {
+  var least = F64.infinity()
+  for other, depth in row {
+    if depth >= row[x] { continue }
+    side = F64((other - x).sign())
+    least = min(least, side * (F64(other) - ray_column(row, x, side * 30.0, depth)))
+  }
+
+  least
+}
+
+test "links agree with rays that are traced to the depths as they were given" (
+  surfaces: List<(MildDepth, u8)>,
+) {
+  var row = List<F64>()
+  for (depth, width) in surfaces { row.grow_by(1 + Int(width) % 12, F64(depth)) }
+  found = grow(Grid.from_rows([row]), coarse(), letters("a")).links(0)
+  for x in 0..row.size {
+    (left, right) = (ray_column(row, x, -30.0, 0.0), ray_column(row, x, 30.0, 0.0))
+    if found.first_where(link => link.x == x) is some(link) {
+      expect clearance(row, x) > 0.0
+      expect (F64(link.left) - left).abs() <= 0.751 and (F64(link.right) - right).abs() <= 0.751
+    } else {
+      // A miss by under a cell may be rounded to a hit.
+      expect clearance(row, x) < 1.0 or left < 0.0 or right > F64(row.size - 1)
+    }
+  }
+}
+
+test "what's hidden is judged in the scene as it's drawn" {
+  // As given, this block would hide 7 points on each side.
+  made = grow(block(0.0, F64.infinity()), coarse(), letters("abcdefghi"))
+  hidden = List.filled_by(22, i => i + 4).filter(x => not made.links(1).any(link => link.x == x))
+  expect hidden == [11, 18, 19]
+}
+
 // The misses are on the rim, where a separation lasts too few cells to stand out from chance.
 test "a dome can be read from random dots, and better with more shades" {
   (shades, percent) = each((2, 94), (4, 97), (16, 99))
