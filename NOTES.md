@@ -3,6 +3,7 @@
 ## Open questions about the spec
 - **Does compression move only the depths that are out of range?** Here it moves the whole scene. Pinning just the outliers to the edge of the range would flatten them, and would erase a scene that lies wholly outside it.
 - **What is the comfortable range?** The spec gives no numbers. Here it's one of the viewing measurements, and is 22 to 36 mm unless the caller says otherwise.
+- **Should a range be refused if it reaches twice its narrowest separation?** Here it's accepted, since it has room for more relief. But two repeats of a near surface then match as one repeat of a far one, so with any strip the estimate may give the wrong depth or none. Only `check()` shows that.
 
 ## Rules that must always hold
 1. Linked cells hold exactly equal values.
@@ -22,4 +23,4 @@
 - Texture spreads from the left. A cell with nothing to copy takes the column of the strip that has gone unused the longest, so a flat scene uses only the strip's first columns. The strip's rows repeat from the top.
 - A viewing is refused if its range holds fewer than two whole separations, if the range reaches the eye gap, or if the eye gap is over 4,194,304 cells. A depth so near the eyes that it needs more than that many cells counts as being at the eyes.
 - An empty depth grid gives an empty picture. An empty strip is refused.
-- If two separations fit a point equally well, the estimate gives none. With few values in the strip, a point that has no link often gets a depth by chance, most of all near the edges.
+- If two separations fit a point, the points beside and above it decide, and if they're tied too, the estimate gives none. With few values in the strip, a point that has no link often gets a depth by chance, most of all near the edges.

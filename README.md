@@ -51,7 +51,7 @@ There are two demos to start from.
 
 - **Depths** are millimeters behind the picture, so larger is farther. Scale a map of 0 to 1 first, or it will be flat. They may be negative or infinite, but `grow` fails for NaN and for a point at or behind the eyes.
 - **Compression** applies to the whole scene, if any of it is out of range. The scene is moved as little as possible, and its separations are squeezed evenly if it's still too deep.
-- **A good strip** is wider than `viewing.widest`, and repeats no value within a row. Then every linked point reads back exactly, as long as `viewing.widest` is under twice `viewing.narrowest`, as it is by default. NaN matches nothing, so it can't be read back. Any strip with a cell in it is accepted, and `check()` shows how well it works.
+- **A good strip** is wider than `viewing.widest`, and repeats no value within a row. Then every linked point reads back exactly, as long as `viewing.widest` is under twice `viewing.narrowest`, as it is by default. In a wider range, a near surface can be read as one with twice its separation. NaN matches nothing, so it can't be read back. Any strip with a cell in it is accepted, and `check()` shows how well it works.
 - **Speed.** A picture of 3840 by 2160 takes about 0.2 s to grow and 2 s to read back.
 
 ## What's proved
@@ -82,7 +82,7 @@ These hold for every call that returns. They're proved for a texture of Ints. Ot
 
 ## What's only tested
 - That the links agree with rays traced through a real room.
-- Which separation the estimate picks when several match, and so how much it recovers from a poor strip: 94% of a dome made of black and white dots.
+- Which separation the estimate picks when several match, and so how much it recovers from a poor strip: 94% of a dome made of black and white dots. A flat wall is read rightly or not at all.
 - A few measurements beyond the limits above, and the geometry closer to the eyes or the horizon than those. That includes accepting a point in front of the picture, and reading it back.
 - Which value of the strip a fresh cell takes, `letters`, `shuffled_strip`, the helpers that fill and print a grid, and the wording of the reports.
 

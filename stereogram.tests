@@ -192,6 +192,19 @@ test "the check agrees with a plain count, however poor the strip" (
   expect made.check() == plain_check(made)
 }
 
+test "a flat wall is never read as another depth, however poor the strip" (
+  depth: MildDepth,
+  shades: List<Shade>,
+) {
+  strip = Grid.filled_by(shades.size + 1, 2, (x, y) => Int(shades.get(x + y) else 0))
+  made = grow(Grid.filled_by(30, 3, (_, _) => F64(depth)), coarse(), strip)
+  for y, row in made.estimate_depth().rows {
+    for link in made.links(y) {
+      expect row[link.x] is none or row[link.x] == coarse().depth_at(F64(link.right - link.left))
+    }
+  }
+}
+
 test "any scene reads back exactly, if the strip is wide and repeats nothing" (
   surfaces: List<(Depth, u8)>,
   spare_columns: u8,
@@ -267,6 +280,14 @@ test "in a range that reaches twice its narrowest, a near wall could as well be 
   viewing = ranging(5, 10)
   wall = Grid.filled_by(40, 1, (_, _) => viewing.nearest_depth())
   expect not reads_back(grow(wall, viewing, good_strip(viewing, 0, seed: 1)))
+}
+
+test "in such a range, a near wall below a far one is read as more of the far one" {
+  viewing = ranging(5, 10)
+  walls = Grid.filled_by(40, 4, (_, y) => viewing.depth_at(if y == 0 { 10.0 } else { 5.0 }))
+  made = grow(walls, viewing, good_strip(viewing, 0, seed: 1))
+  expect made.estimate_depth().rows[3][20] == viewing.farthest_depth()
+  expect made.check().recovered < made.check().linked / 2
 }
 
 test "a narrow strip repeats where nothing is linked" {
