@@ -1,7 +1,7 @@
 # Notes
 
 ## Open questions about the spec
-- **Does compression move only the depths that are out of range?** Here it moves the whole scene. Pinning just the outliers to the edge of the range would flatten them, and would erase a scene that lies wholly outside it.
+- **Does compression move only the depths that are out of range?** Here it moves the whole scene. Pinning just the outliers to the edge of the range would flatten them, and would erase a scene that lies wholly outside it. The price is that one stray point squeezes all the rest, even if it has no link itself. In a scene from 320 to 600 mm, a single depth of 0 leaves 39% of the relief, and one of -490 leaves it flat. A third way is to keep the depths that fit, as far as possible, and squeeze the outliers into a margin at each end.
 - **What is the comfortable range?** The spec gives no numbers. Here it's one of the viewing measurements, and is 22 to 36 mm unless the caller says otherwise.
 - **Should a range be refused if it reaches twice its narrowest separation?** Here it's accepted, since it has room for more relief. But two repeats of a near surface then match as one repeat of a far one, so with any strip the estimate may give the wrong depth or none. Only `check()` shows that.
 

@@ -105,8 +105,8 @@ spec fn has_point(rows: [List<Int>], value: Int) -> Bool {
   any row in rows { row.has(value) }
 }
 
-// Whether a scene is no flatter than it has to be: either it takes up the whole range, or each
-// difference between two points is kept to within a cell.
+// Whether a scene takes up the whole range, or each difference between two points is kept to within
+// a cell.
 internal spec fn keeps_relief(
   needed: [List<Steps>],
   shown: [List<Separation>],

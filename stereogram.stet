@@ -107,7 +107,8 @@ pub fn grow<T: Owned + Copy>(depths: Grid<F64>, viewing: Viewing, strip: Grid<T>
       and report.is_gentlest(all_needs(depths, viewing), viewing)
   }
 
-  // Whatever the report says, the scene isn't flattened.
+  // Whatever the report says, the scene fills the range or keeps its relief. A stray point counts
+  // as part of the scene, so it can still flatten the rest.
   claim if succeeds {
     keeps_relief(all_needs(depths, viewing), result.separations.rows, viewing)
   }
@@ -227,7 +228,8 @@ pub fn estimate_depth<T: Owned + Equal>(picture: Grid<T>, viewing: Viewing) -> G
 }
 
 // Estimates the depths from the picture, and undoes any compression, so that they can be compared
-// with the depths that were given. They're only as fine as a whole cell of separation.
+// with the depths that were given. They're only as fine as a whole cell of the separation that was
+// drawn, so the less relief was kept, the coarser they are.
 pub fn Stereogram.estimate_depth<T: Owned + Equal>(self) -> Grid<F64?> {
   spec read = find_separations(@picture, @viewing)
 

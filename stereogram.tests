@@ -69,6 +69,15 @@ test "depths from the picture itself to the horizon are compressed" {
   expect made.separations.rows[1][11..13] == [8, 5]
 }
 
+test "one stray point can flatten the rest, and the report shows it" {
+  scene = block(250.0, 500.0)
+  depths =
+    Grid.filled_by(30, 3, (x, y) => if x == 0 and y == 0 { -490.0 } else { scene.rows[y][x] })
+  made = grow(depths, coarse(), letters("abcdefghi"))
+  expect made.separations.rows[1].all(cells => cells == 8)
+  expect made.compression is some(report) and report.too_near == 1 and report.relief_kept() < 0.01
+}
+
 test "a strip can hold values that own memory, or that don't equal themselves" {
   words = grow(block(250.0, 500.0), coarse(), Grid.filled_by(9, 1, (x, _) => "word {x}"))
   expect words.picture.rows[0][10] == "word 2"
