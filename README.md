@@ -52,7 +52,7 @@ There are two demos to start from.
 - **Depths** are millimeters behind the picture, so larger is farther. Scale a map of 0 to 1 first, or it will be flat. They may be negative or infinite, but `grow` fails for NaN and for a point at or behind the eyes.
 - **Compression** applies to the whole scene, if any of it is out of range. The scene is moved as little as possible, and its separations are squeezed evenly if it's still too deep. So fill in any missing depths first: one stray 0 or infinity can cost the rest over half of its relief.
 - **A good strip** is wider than `viewing.widest`, and repeats no value within a row. Then every linked point reads back exactly, as long as `viewing.widest` is under twice `viewing.narrowest`, as it is by default. In a wider range, a near surface can be read as one with twice its separation. NaN matches nothing, so it can't be read back. Any strip with a cell in it is accepted, and `check()` shows how well it works.
-- **Speed.** A picture of 3840 by 2160 takes about 0.2 s to grow and 2 s to read back. Reading tries each separation in the range at each cell, and takes about 3 bytes for each of those in one row.
+- **Speed.** A picture of 3840 by 2160 takes about 0.2 s to grow and 2 s to read back. Reading tries every separation in the range at every cell, and needs about 3 bytes per separation for each column.
 
 ## What's proved
 These hold for every call that returns. They're proved for a texture of Ints. Other types run the same code, and are only tested.
