@@ -10,6 +10,7 @@ import ./grid
 import ./links { are_in_order, find_links, is_seen, left_cell, link_at, right_cell, visible_points }
 import ./matching { are_supported, find_separations, misses_nothing_clear, only_supports, supports }
 import ./texture { repeats_nothing, spread }
+import ./tiling { lay_tile }
 import ./viewing { Steps, nearer_is_narrower, whole_cells }
 
 pub type Compression = compression.Compression
@@ -27,6 +28,9 @@ pub type Stereogram<T: Owned> {
   // This is none if every depth was comfortable as it was given.
   pub readonly compression: Compression?,
   pub readonly viewing: Viewing,
+  // For a picture that's grown from a tile, the widest separation that any point was drawn with.
+  // It's none for a strip, and for a picture with no cells.
+  pub readonly repeat: Separation?,
 }
   claim @picture.width == @separations.width and @picture.rows.size == @separations.rows.size
 
@@ -139,7 +143,69 @@ pub fn grow<T: Owned + Copy>(depths: Grid<F64>, viewing: Viewing, strip: Grid<T>
     separations: Grid.new(depths.width, separations),
     compression,
     viewing,
+    repeat: none,
   }
+}
+
+pub type TileProblem = empty_tile | bad_anchor(anchor: Int, width: Int)
+
+TileProblem is Shown {
+  fn text(self) -> Text {
+    match self {
+      :empty_tile => "the tile has no cells"
+      :bad_anchor(anchor, width) =>
+        "the anchor {anchor} isn't a column of a picture that's {width} wide"
+    }
+  }
+}
+
+// Makes a picture as grow does, but from a tile whose pattern stays in order, as on wallpaper. The
+// pattern is at its best in the anchor's column, which is the middle one by default. A bad depth
+// fails with the same GrowProblem as in grow.
+//
+// The tile is scaled to the separation without blending, so one that's wider loses columns. Areas
+// of flat color read back poorly unless they have some grain.
+pub fn grow_from_tile<T: Owned + Copy>(
+  depths: Grid<F64>,
+  viewing: Viewing,
+  tile: Grid<T>,
+  anchor: Int? = none,
+) -> Stereogram<T> fails TileProblem | GrowProblem {
+  if tile.width == 0 or tile.height() == 0 { fail TileProblem.empty_tile }
+  (separations, compression) = fit(needed_steps(depths, viewing), viewing)
+  repeat = separations.filter_map(row => row.max()).max()
+  rows = match repeat {
+    some(widest) => tile_rows(separations, tile, widest, anchor_column(anchor, depths.width))
+    none => List.filled(depths.height(), List<T>())  // With no cells, any anchor will do.
+  }
+
+  Stereogram {
+    picture: Grid.new(depths.width, rows),
+    separations: Grid.new(depths.width, separations),
+    compression,
+    viewing,
+    repeat,
+  }
+}
+
+fn anchor_column(anchor: Int?, width: Size) -> Size fails TileProblem {
+  column = anchor else (width / 2)
+  if not (0 <= column < width) { fail :bad_anchor(column, width) }
+  column
+}
+
+fn tile_rows<T: Owned + Copy>(
+  separations: [List<Separation>],
+  tile: Grid<T>,
+  repeat: Separation,
+  anchor: Size,
+) -> List<List<T>> {
+  proved require tile.width > 0 and tile.rows.size > 0
+
+  List.filled_by(separations.size, y => {
+    tile_row = tile.rows[y * tile.width / repeat % tile.height()]
+    lay_tile(find_links(separations[y]), separations[y].size, tile_row, repeat, anchor)
+  })
 }
 
 fn needed_steps(depths: Grid<F64>, viewing: Viewing) -> List<List<Steps>> fails GrowProblem {
@@ -274,7 +340,7 @@ Check is Shown {
 }
 
 // Compares the estimate with what was drawn. A poor score means that the strip is too narrow, or
-// has too few different values.
+// that the strip or tile has too few different values.
 pub fn Stereogram.check<T: Owned + Equal>(self) -> Check {
   claim tallies(result, @separations, find_separations(@picture, @viewing), @picture.height())
 
