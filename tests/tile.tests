@@ -1,6 +1,7 @@
 // Tests growing from a tile, with only what a caller can see.
+import random
 import stereogram {
-  Grid, GrowProblem, Stereogram, TileProblem, Viewing, estimate_depth, grow, grow_from_tile,
+  Grid, GrowProblem, Link, Stereogram, TileProblem, Viewing, estimate_depth, grow, grow_from_tile,
   letters,
 }
 
@@ -106,4 +107,89 @@ test "a tile can hold values that own memory, or that don't equal themselves" {
   floats = grow_from_tile(box(300.0), coarse(), Grid.from_rows([[0.0 / 0.0, -0.0, 0.0]]))
   cells = floats.picture.rows[0]
   expect floats.links(0).all(link => cells[link.left].bits() == cells[link.right].bits())
+}
+
+// The column of the tile that cell x shows, found by following the rules back to home.
+fn plain_column(links: [Link], x: Int, tile_width: Int, repeat: Int, anchor: Int) -> Int {
+  nearest_first = links.sorted_by(link => ((link.x - anchor).abs(), link.x))
+  home = nearest_first.first() else return x % repeat * tile_width / repeat
+  var cell = x
+  while cell >= home.right {
+    cell = links.first_where(link => link.right == cell)?.left else (cell - 1)
+  }
+
+  while cell < home.left {
+    cell = links.first_where(link => link.left == cell)?.right else (cell + 1)
+  }
+
+  (cell - home.left) * tile_width / (home.right - home.left)
+}
+
+// The rows get smoother from the top. With some overshoot, the scene has to be compressed.
+fn rough_scene(viewing: Viewing, width: Size, overshoot: Int, seed: Int) -> Grid<F64> {
+  var rng = random.new(seed), cells: Int = viewing.narrowest
+  Grid.filled_by(width, 5, (_, y) => {
+    if rng.below(1 + 3 * y) == 0 {
+      choices = viewing.widest - viewing.narrowest + 1 + 2 * overshoot
+      cells = viewing.narrowest - overshoot + rng.below(choices)
+    }
+
+    viewing.depth_at(F64(cells))
+  })
+}
+
+// The comfortable range is 1 to 11 cells.
+fn wide_range() -> Viewing { Viewing(1.0, min_separation: 1.0, max_separation: 11.0) }
+
+type Width = Int where 1 <= it <= 50
+type TileSide = Int where 1 <= it <= 16
+
+test "any scene has a strip's geometry, and the values that the rules give" (
+  width: Width,
+  tile_width: TileSide,
+  tile_height: TileSide,
+  column: u8?,
+  seed: Int,
+) {
+  viewing = each(coarse(), wide_range())
+  depths = rough_scene(viewing, width, overshoot: each(0, 2), seed)
+  tile = Grid.filled_by(tile_width, tile_height, (x, y) => (x, y))
+  anchor = column.map(x => Int(x) % width)
+  made = grow_from_tile(depths, viewing, tile, anchor)
+
+  from_strip = grow(depths, viewing, tile)
+  expect made.separations.rows == from_strip.separations.rows
+  expect made.compression.map(report => "{report}")
+    == from_strip.compression.map(report => "{report}")
+
+  repeat = from_strip.separations.rows.flat_map(row => row).max() else panic("it has cells")
+  expect made.repeat == repeat
+  for y, row in made.picture.rows {
+    links = from_strip.links(y)
+    expect made.links(y) == links and links.all(link => row[link.left] == row[link.right])
+    expect row.all(cell => cell.1 == y * tile_width / repeat % tile_height)
+    expect row.map(cell => cell.0) == List.filled_by(
+      width,
+      x => plain_column(links, x, tile_width, repeat, anchor else (width / 2)),
+    )
+  }
+}
+
+test "within a link the tile's columns start again once, unless only one of them is left" (
+  width: Width,
+  tile_width: TileSide,
+  column: u8,
+  seed: Int,
+) {
+  viewing = each(coarse(), wide_range())
+  depths = rough_scene(viewing, width, overshoot: 0, seed)
+  made =
+    grow_from_tile(depths, viewing, Grid.filled_by(tile_width, 1, (x, _) => x), Int(column) % width)
+  for y, row in made.picture.rows {
+    for link in made.links(y) {
+      cells = row[link.left..link.right + 1]
+      restarts = List.filled_by(cells.size - 1, i => i).count(i => cells[i + 1] < cells[i])
+      expect restarts == if cells.all(cell => cell == cells[0]) { 0 } else { 1 }
+    }
+  }
 }
