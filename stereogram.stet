@@ -10,7 +10,7 @@ import ./grid
 import ./links { are_in_order, find_links, is_seen, left_cell, link_at, right_cell, visible_points }
 import ./matching { are_supported, find_separations, misses_nothing_clear, only_supports, supports }
 import ./texture { repeats_nothing, spread }
-import ./tiling { lay_tile }
+import ./tiling { is_laid, is_unshuffled, lay_tile }
 import ./viewing { Steps, nearer_is_narrower, whole_cells }
 
 pub type Compression = compression.Compression
@@ -171,6 +171,36 @@ pub fn grow_from_tile<T: Owned + Copy>(
   tile: Grid<T>,
   anchor: Int? = none,
 ) -> Stereogram<T> fails TileProblem | GrowProblem {
+  spec has_cells = depths.width > 0 and depths.rows.size > 0
+  spec column = anchor else (depths.width / 2)
+
+  claim succeeds
+    == (tile.width > 0
+      and tile.rows.size > 0
+      and can_draw(depths, viewing)
+      and (0 <= column < depths.width or not has_cells))
+
+  claim if succeeds {
+    result.picture.width == depths.width
+      and result.picture.rows.size == depths.rows.size
+      and identical(result.viewing, viewing)
+  }
+
+  claim if succeeds {
+    match result.repeat {
+      some(widest) => is_widest(widest, result.separations.rows)
+      none => not has_cells
+    }
+  }
+
+  // Each row holds only values from its row of the tile, placed by the rules and never shuffled.
+  claim if succeeds and result.repeat is some(widest) {
+    every y, row in result.picture.rows {
+      row_links = find_links(result.separations.rows[y])
+      is_tiled(row, row_links, tile_row_for(tile, y, widest), widest, column)
+    }
+  }
+
   if tile.width == 0 or tile.height() == 0 { fail TileProblem.empty_tile }
   (separations, compression) = fit(needed_steps(depths, viewing), viewing)
   repeat = separations.filter_map(row => row.max()).max()
@@ -201,6 +231,12 @@ fn tile_rows<T: Owned + Copy>(
   anchor: Size,
 ) -> List<List<T>> {
   proved require tile.width > 0 and tile.rows.size > 0
+
+  claim result.size == separations.size
+  claim every y, row in result { shows(row, separations[y]) }
+  claim every y, row in result {
+    is_tiled(row, find_links(separations[y]), tile_row_for(tile, y, repeat), repeat, anchor)
+  }
 
   List.filled_by(separations.size, y => {
     tile_row = tile.rows[y * tile.width / repeat % tile.height()]
@@ -419,6 +455,27 @@ spec fn adds_no_repeats<T: Owned>(cells: [T], row: [Separation], gap: Int) -> Bo
       }
     }
   }
+}
+
+spec fn is_widest(widest: Int, rows: [List<Separation>]) -> Bool {
+  (any row in rows {
+    any separation in row { separation == widest }
+  })
+    and every row in rows {
+      every separation in row { separation <= widest }
+    }
+}
+
+spec fn tile_row_for<T: Owned>(tile: Grid<T>, y: Int, repeat: Int) -> [T] {
+  tile.rows[y * tile.width / repeat % tile.rows.size]
+}
+
+spec fn is_tiled<T: Owned>(cells: [T], links: [Link], tile: [T], repeat: Int, anchor: Int) -> Bool {
+  is_laid(cells, links, tile, repeat, anchor)
+    and is_unshuffled(cells, links, tile)
+    and every cell in cells {
+      any value in tile { identical(cell, value) }
+    }
 }
 
 // The depth that a separation stands for, in the scene as it was before any compression.

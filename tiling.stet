@@ -186,7 +186,13 @@ spec fn unrolls<T: Owned>(positions: [Int], cells: [T], links: [Link], tile: [T]
 }
 
 // The column that a cell shows, when a tile is fitted to `span` cells.
-spec fn fitted_column(cell: Int, span: Int, tile_width: Int) -> Int { cell * tile_width / span }
+spec fn fitted_column(cell: Int, span: Int, tile_width: Int) -> Int {
+  require span > 0
+
+  claim if 0 <= cell < span and tile_width > 0 { 0 <= result < tile_width }
+
+  cell * tile_width / span
+}
 
 spec fn is_fitted(positions: [Int], home: Link, tile_width: Int) -> Bool {
   every x in home.left..home.right {

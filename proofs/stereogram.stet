@@ -21,6 +21,23 @@ proof fn needs_keep_order(
   nearer_is_narrower(viewing, depths.rows[y][x], depths.rows[other_y][other_x])
 }
 
+// A tile changes only the values in the cells, so all that grow claims about separations and
+// compression holds for it too.
+pub proof fn tile_keeps_geometry(
+  depths: Grid<F64>,
+  viewing: Viewing,
+  strip: Grid<Int>,
+  tile: Grid<Int>,
+  anchor: Int?,
+) {
+  claim if grow(depths, viewing, strip) returns from_strip
+      and grow_from_tile(depths, viewing, tile, anchor) returns from_tile {
+    identical(from_tile.separations, from_strip.separations)
+      and identical(from_tile.compression, from_strip.compression)
+      and every y in 0..depths.rows.size { from_tile.links(y) == from_strip.links(y) }
+  }
+}
+
 // With a good strip, every linked point reads back exactly, and no other point is given a depth.
 pub proof fn good_strip_reads_back(depths: Grid<F64>, viewing: Viewing, strip: Grid<Int>) {
   require strip.width > viewing.widest, every row in strip.rows { repeats_nothing(row) }

@@ -14,19 +14,12 @@ proof fn fitting_keeps_order(cell: Int, later: Int, span: Int, tile_width: Int) 
   claim fitted_column(cell, span, tile_width) <= fitted_column(later, span, tile_width)
 }
 
-proof fn fitting_stays_inside(cell: Int, span: Int, tile_width: Int) {
-  require 0 <= cell < span, tile_width > 0
-
-  claim 0 <= fitted_column(cell, span, tile_width) < tile_width
-}
-
 proof fn fitting_repeats(cell: Int, span: Int, tile_width: Int) {
   require 0 <= cell, span > 0, tile_width > 0
 
   claim fitted_column(cell, span, tile_width).floor_mod(tile_width)
     == fitted_column(cell % span, span, tile_width)
 
-  fitting_stays_inside(cell % span, span, tile_width)
   prove cell * tile_width == cell / span * tile_width * span + cell % span * tile_width
   prove fitted_column(cell, span, tile_width)
     == cell / span * tile_width + fitted_column(cell % span, span, tile_width)
@@ -37,10 +30,7 @@ proof fn home_is_in_order(positions: [Int], home: Link, tile_width: Int) {
   require is_fitted(positions, home, tile_width)
 
   claim positions[home.left] == 0
-  claim every x in home.left..home.right { 0 <= positions[x] < tile_width } by {
-    fitting_stays_inside(x - home.left, home.right - home.left, tile_width)
-  }
-
+  claim every x in home.left..home.right { 0 <= positions[x] < tile_width }
   claim never_goes_back(positions, home.left, home.right)
 
   prove every j in home.left..home.right {
