@@ -2,11 +2,10 @@
 import io
 import random
 import stereogram { Grid, Viewing, grow }
+import ./bitmap { Color, bmp }
 
 const width = 960
 const height = 600
-
-data Color { red: u8, green: u8, blue: u8 }
 
 fn main() {
   viewing = Viewing(cell_width: 0.265)  // That's 96 pixels to the inch.
@@ -54,23 +53,4 @@ fn shade(guess: F64?) -> Color {
   depth = guess else return Color { red: 20, green: 30, blue: 90 }
   level = u8((0.7 * (610.0 - depth)).to_int_clamped(0, 255))
   Color { red: level, green: level, blue: level }
-}
-
-fn bmp(picture: Grid<Color>) -> List<u8> {
-  header_size = 54
-  var file = copy "BM".bytes
-  for field in [header_size + 4 * picture.width * picture.height(), 0, header_size, 40] {
-    file.put_le32(u32(field))
-  }
-
-  file.put_le32(u32(picture.width))
-  file.put_le32(u32(picture.height()))
-  file.put_le16(1)   // Planes.
-  file.put_le16(32)  // Bits in a pixel.
-  file.grow_to(header_size, 0)
-  for row in reverse picture.rows {
-    for color in row { file.extend([color.blue, color.green, color.red, 0]) }
-  }
-
-  file
 }
