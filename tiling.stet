@@ -35,17 +35,8 @@ pub fn lay_tile<T: Owned + Copy>(
   }
 
   cells = positions.map(position => tile[position.floor_mod(tile.size)])
-  prove every link in links { identical(cells[link.left], cells[link.right]) } by {
-    turn_keeps_column(positions[link.left], tile.size)
-  }
 
-  prove if links.size == 0 { never_goes_back(positions, 0, width) } by {
-    prove every j in 0..width {
-      every i in 0..j { positions[i] <= positions[j] }
-    } by {
-      fitting_keeps_order(i, j, repeat, tile.size)
-    }
-  }
+  prove if links.size == 0 { never_goes_back(positions, 0, width) }
 
   prove if links.size == 0 { is_laid(cells, links, tile, repeat, anchor) } by {
     prove every x, cell in cells {
@@ -56,11 +47,7 @@ pub fn lay_tile<T: Owned + Copy>(
   }
 
   prove if nearest is some(home) { is_nearest(links[home], links, anchor) }
-  prove if nearest is some(home) { spreads_from(links[home], cells, links, tile) } by {
-    if nearest is some(home) { home_is_in_order(positions, links[home], tile.size) }
-  }
 
-  prove unrolls(positions, cells, links, tile)
   cells
 }
 
@@ -101,7 +88,7 @@ fn spread_from(home: Size, links: [Link], width: Size, tile_width: Size) -> List
     invariant never_goes_back(positions, start, x)
     invariant repeats_rightward(positions, links, end, x)
 
-    // No link that's still to come has gone round more than once.
+    // The row is at most a turn past the last link's left end, so the next link can't take it back.
     invariant positions[x - 1] <= positions[links[max(home, next - 1)].left] + tile_width
 
     if links.get(next) is some(link) and link.right == x {

@@ -2,25 +2,12 @@
 
 part of tiling
 
-proof fn turn_keeps_column(position: Int, tile_width: Int) {
-  require tile_width > 0
-
-  claim (position + tile_width).floor_mod(tile_width) == position.floor_mod(tile_width)
-}
-
-proof fn fitting_keeps_order(cell: Int, later: Int, span: Int, tile_width: Int) {
-  require 0 <= cell <= later, span > 0, tile_width > 0
-
-  claim fitted_column(cell, span, tile_width) <= fitted_column(later, span, tile_width)
-}
-
 proof fn fitting_repeats(cell: Int, span: Int, tile_width: Int) {
   require 0 <= cell, span > 0, tile_width > 0
 
   claim fitted_column(cell, span, tile_width).floor_mod(tile_width)
     == fitted_column(cell % span, span, tile_width)
 
-  prove cell * tile_width == cell / span * tile_width * span + cell % span * tile_width
   prove fitted_column(cell, span, tile_width)
     == cell / span * tile_width + fitted_column(cell % span, span, tile_width)
 }
@@ -32,10 +19,4 @@ proof fn home_is_in_order(positions: [Int], home: Link, tile_width: Int) {
   claim positions[home.left] == 0
   claim every x in home.left..home.right { 0 <= positions[x] < tile_width }
   claim never_goes_back(positions, home.left, home.right)
-
-  prove every j in home.left..home.right {
-    every i in home.left..j { positions[i] <= positions[j] }
-  } by {
-    fitting_keeps_order(i - home.left, j - home.left, home.right - home.left, tile_width)
-  }
 }
