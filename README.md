@@ -30,10 +30,11 @@ mwktpseghaqrfomwktpseghaqrfomwktpseghaqrfomwktpseghaqrfomwkt
 268 of 268 linked points read back, with 0 phantoms
 ```
 
-There are two demos to start from.
+There are three demos to start from.
 
-    stet build demo/letters.stet -o tmp/letters && tmp/letters          # prints a heart in letters
-    stet build demo/pixels.stet -o tmp/pixels && (cd tmp && ./pixels)   # writes ring.bmp and depth.bmp
+    stet build demo/letters.stet -o tmp/letters && tmp/letters                   # prints a heart in letters
+    stet build demo/pixels.stet -o tmp/pixels && (cd tmp && ./pixels)            # writes ring.bmp and depth.bmp
+    stet build demo/wallpaper.stet -o tmp/wallpaper && (cd tmp && ./wallpaper)   # writes wallpaper.bmp: daisies over a dome
 
 ## Using it
 | Call | What it does |
@@ -41,18 +42,32 @@ There are two demos to start from.
 | `Viewing(cell_width, distance: 500.0, eye_gap: 63.0, min_separation: 22.0, max_separation: 36.0)` | Says how the picture will be seen. The last two are the comfortable range, which `narrowest` and `widest` give in cells. |
 | `viewing.nearest_depth()`, `viewing.farthest_depth()` | Give the depths between which nothing is compressed: roughly 270 and 670 by default, or a little inside those with coarse cells. |
 | `Grid.filled_by(width, height, cell)`, `Grid.from_rows(rows)` | Make a grid. It has `rows[y][x]`, `width`, `height()`, `map(f)` and `to_text()`. |
-| `letters(text)`, `shuffled_strip(values, height, seed)` | Make a strip. Any other grid will do too. |
+| `letters(text)`, `shuffled_strip(values, height, seed)` | Make a strip, or with `letters` a tile. Any other grid will do too. |
 | `grow(depths, viewing, strip)` | Returns a `Stereogram`, whose `picture` has a cell for each depth. |
+| `grow_from_tile(depths, viewing, tile, anchor: none)` | Does the same from a tile. The anchor is the column where the pattern is at its best, by default half the width. |
+| `made.repeat` | Is the widest separation in a picture from a tile. It's none for a strip, or if the picture has no cells. |
 | `made.compression` | Is none, or has the counts `too_near` and `too_far`, and `relief_kept()`. |
 | `made.separations`, `made.links(y)` | Give each point's separation in cells, and the pairs of cells that had to match in a row. |
 | `made.estimate_depth()` | Reads the depths from the picture, and undoes any compression. A point that can't be read is none. |
 | `made.check()` | Counts the points that are `linked`, those that are `recovered` exactly, and the `phantoms` that have a depth only by chance. |
 | `estimate_depth(picture, viewing)` | Reads the depths from a picture alone, as a viewer would see them. Cells have to match exactly. |
 
-- **Depths** are millimeters behind the picture, so larger is farther. Scale a map of 0 to 1 first, or it will be flat. They may be negative or infinite, but `grow` fails for NaN and for a point at or behind the eyes.
+- **Depths** are millimeters behind the picture, so larger is farther. Scale a map of 0 to 1 first, or it will be flat. They may be negative or infinite, but growing fails for NaN and for a point at or behind the eyes.
 - **Compression** applies to the whole scene, if any of it is out of range. The scene is moved as little as possible, and its separations are squeezed evenly if it's still too deep. So fill in any missing depths first: one stray 0 or infinity can cost the rest over half of its relief.
 - **A good strip** is wider than `viewing.widest`, and repeats no value within a row. Then every linked point reads back exactly, as long as `viewing.widest` is under twice `viewing.narrowest`, as it is by default. In a wider range, a near surface can be read as one with twice its separation. NaN matches nothing, so it can't be read back. Any strip with a cell in it is accepted, and `check()` shows how well it works.
-- **Speed.** A picture of 3840 by 2160 takes about 0.2 s to grow and 2 s to read back. Reading tries every separation in the range at every cell, and needs about 3 bytes per separation for each column.
+- **Speed.** A picture of 3840 by 2160 takes about 0.2 s to grow, from a strip or a tile, and 2 to 3 s to read back. Reading tries every separation in the range at every cell, and needs about 3 bytes per separation for each column.
+
+## A tile or a strip?
+Choose a **tile** for a motif, such as dots or leaves. It's scaled to fit each repeat and keeps its proportions, so a seamless tile stays seamless, and bends around the shape. Choose a **strip** for noise or letters, for a rough scene, or when the depths have to read back exactly. A strip isn't scaled, so a motif in it gets cut off and shredded. The separations, compression and links are the same either way.
+
+```stet
+made = grow_from_tile(depths, viewing, letters("(o)-\n-(o)"), anchor: 30)
+```
+
+- **A tile that's wider than the separation loses columns,** since values are never blended. A narrower one has some doubled. So draw it `made.repeat` wide, with lines thick enough to survive where the scene is nearer. The repeat doesn't depend on the tile, so grow once with any tile to learn it, as the wallpaper demo does.
+- **Areas of flat color read back poorly,** unless they have some grain. With its grain, 99% of the demo reads back. Even then, expect some phantoms where the depth changes.
+- **The pattern wears as it spreads from the anchor.** Each step nearer drops columns for good, and each step back repeats one. So a cliff leaves a streak, and many ups and downs, as in a fence or noisy depths, can wear a row down to a single column. Smooth scenes look best.
+- **Refusals.** An empty tile, or an anchor that isn't a column of the picture, fails with a `TileProblem`. A bad depth fails with a `GrowProblem`, as it does for a strip. If the depths have no cells, any anchor will do.
 
 ## What's proved
 These hold for every call that returns. They're proved for a texture of Ints. Other types run the same code, and are only tested.
@@ -60,9 +75,15 @@ These hold for every call that returns. They're proved for a texture of Ints. Ot
 **The picture**
 - Linked cells hold exactly equal values.
 - A point has a link exactly when no nearer point hides it from either eye and both of its cells are in the picture. That's in the scene as it's drawn, after any compression, and with lines of sight rounded to whole cells.
-- The picture is the size of the depth grid, and each row holds only values from its row of the strip.
+- The picture is the size of the depth grid, and each row holds only values from its row of the strip or tile.
 - Every separation is between `narrowest` and `widest`, and a nearer depth is never drawn with a wider separation than a farther one.
 - If the strip isn't empty, `grow` accepts all depths from 0 to infinity. It always refuses NaN, and a point at or behind the eyes.
+
+**Tiles**
+- The separations, compression and links are just those that a strip gives. `repeat` is the widest separation of any point, and is none only if there are no cells.
+- Each cell has the value that the rules in NOTES.md give it: for the tile's row, for home, for the cells outward from it, and for a row with no link.
+- The pattern is never shuffled. A row only stays on a column of the tile or moves onward, and goes round exactly once from one end of a link to the other. One step may be a whole turn, so this doesn't rule out a row that has worn down to one column.
+- `grow_from_tile` fails exactly when the tile is empty, `grow` would refuse a depth, or the picture has cells and the anchor isn't one of its columns.
 
 **Compression**
 - It's reported exactly when some point needs a separation that rounds to outside the range. Otherwise each point gets the one that it needs. `too_near` and `too_far` count just those points.
@@ -83,6 +104,7 @@ These hold for every call that returns. They're proved for a texture of Ints. Ot
 ## What's only tested
 - That the links agree with rays traced through a real room.
 - Which separation the estimate picks when several match, and so how much it recovers from a poor strip: 94% of a dome made of black and white dots. A flat wall is read rightly or not at all.
+- How well a picture from a tile reads back, and which problem a refusal names.
 - A few measurements beyond the limits above, and the geometry closer to the eyes or the horizon than those. That includes accepting a point in front of the picture, and reading it back.
 - Which value of the strip a fresh cell takes, `letters`, `shuffled_strip`, the helpers that fill and print a grid, and the wording of the reports.
 

@@ -1,4 +1,4 @@
-// A rectangle of values of any type. Depths, strips and pictures are all grids.
+// A rectangle of values of any type. Depths, strips, tiles and pictures are all grids.
 
 // The cell in column x of row y is rows[y][x], and the first row is the top one.
 pub type Grid<T: Owned> { pub readonly width: Size, pub readonly rows: List<List<T>> }
