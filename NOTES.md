@@ -1,16 +1,18 @@
 # Notes
 
 ## Open questions about the spec
-- **Should a tile's lost columns come back?** Going outward from home, each step nearer drops columns of the tile, and each step back only repeats one, so a row that goes up and down wears its motif away. Behind four thin posts, `abcdef` can end as `cccccc`. A link there goes round "exactly once" only if the step from one `c` to the next may count as a whole turn, as it has to for a tile that's one column wide. Here it does count, since the rules for home and outward leave no choice of values. The other way is for a cell with nothing to copy to move on through the columns that were dropped, which would change the pictures of the box in the ticket.
+- **What should a guide do for a depth whose spacing isn't comfortable?** The ticket lets a guide's depth be outside the scene, and doesn't list this among its refusals. But with a range of 4 to 7 cells, a wall at 600 and a depth of 200 would put the marks 3 apart, and infinity would put them 12 apart, which breaks rule 3. So such a depth is refused, and the refusal gives the spacing and the range. That never happens to a depth in the scene. The other way is to draw the marks at the nearer end of the range, but then rule 4 needs a way to tell me, and a guide is only a grid.
 
 ## Rules that must always hold
 1. Linked cells hold exactly equal values.
 2. A point that a nearer surface hides from either eye creates no link. Every other point does, if both of its cells are in the picture.
-3. My eyes are never asked for a separation outside the comfortable range.
+3. My eyes are never asked for a separation outside the comfortable range, by a picture or by its guide.
 4. My depths are changed only if some of them don't fit, and then I'm told. What was nearer never ends up farther.
 5. The picture is as large as my depth grid, and holds only values from my strip or tile.
 6. The estimate comes from the picture, and never reports a depth that no matching cells support.
-7. My tile's pattern is never shuffled. From left to right, a row only stays on a column of the tile or moves onward, starting again after the last. From one end of a link to the other, it goes round exactly once.
+7. My tile's pattern is never shuffled. From left to right, a row only stays on a column of the tile or moves onward, starting again after the last. From one end of a link to the other, it goes round exactly once, and one step may count as a whole turn.
+8. Marks for a depth in my scene are spaced exactly as a point of that depth is drawn.
+9. A guide has exactly two whole marks, which don't touch.
 
 ## Other rules that a user would notice
 - Pictures are for looking through, and not for crossed eyes. A depth is that of the point that's seen through its cell from midway between the eyes.
@@ -23,8 +25,14 @@
 - With a tile, the repeat is the widest separation that any point is drawn with, linked or not. Row y uses the tile's row y × tile width ÷ repeat, starting again from the top as often as needed. Divisions round down.
 - A row's home is at the linked point nearest to the anchor, or the left one of two. If its separation is s, cell i of the s cells from its left cell shows the tile's column i × tile width ÷ s.
 - Right of home, a link's right end copies its left end. Left of home, a link's left end copies its right end. Any other cell repeats its neighbor on the side toward home.
+- A tile's columns that a row has lost on the way from home don't come back.
 - A row with no link shows the tile's row fitted to the repeat, over and over from the left edge.
 - A range that reaches twice its narrowest separation is accepted.
 - A viewing is refused if its range holds fewer than two whole separations, if the range reaches the eye gap, or if the eye gap is over 4,194,304 cells. A depth so near the eyes that it needs more than that many cells counts as being at the eyes.
 - An empty depth grid gives an empty picture with no repeat, whatever the anchor. An empty strip or tile is refused even then. Of several faults, an empty strip or tile is reported first, then a bad depth, and then a bad anchor.
 - If two separations fit a point, the points beside and above it decide, and if they're tied too, the estimate gives none. With few values in the strip, a point that has no link often gets a depth by chance, most of all near the edges.
+- A guide is a separate grid, as wide as the picture and as high as a mark. Each mark is a square, and the first starts at column (width − spacing − size) ÷ 2, rounding down.
+- A guide's spacing is from one mark's left edge to the other's. By default it's the widest separation that any point is drawn with, linked or not.
+- A guide's depth is moved and squeezed as the scene was, even if it's beyond the scene's nearest or farthest point, and is then rounded as a point's is. A flat scene is only ever moved, so the depth is too.
+- Of several faults in a guide, a picture with no cells is reported first, then a size under 1, a bad or uncomfortable depth, marks that touch, and last marks that don't fit.
+- A guide's mark and blank aren't compared, so if they're the same value, the marks can't be seen.
