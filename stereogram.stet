@@ -7,6 +7,7 @@ part proofs/stereogram
 import random
 import ./compression { fit, is_comfortable, keeps_relief }
 import ./grid
+import ./guide { draw_marks }
 import ./links { are_in_order, find_links, is_seen, left_cell, link_at, right_cell, visible_points }
 import ./matching { are_supported, find_separations, misses_nothing_clear, only_supports, supports }
 import ./texture { repeats_nothing, spread }
@@ -15,6 +16,7 @@ import ./viewing { Steps, nearer_is_narrower, whole_cells }
 
 pub type Compression = compression.Compression
 pub type Grid<T: Owned> = grid.Grid<T>
+pub type GuideProblem = guide.GuideProblem
 pub type Link = links.Link
 pub type Separation = viewing.Separation
 pub type UnevenRows = grid.UnevenRows
@@ -203,7 +205,7 @@ pub fn grow_from_tile<T: Owned + Copy>(
 
   if tile.width == 0 or tile.height() == 0 { fail TileProblem.empty_tile }
   (separations, compression) = fit(needed_steps(depths, viewing), viewing)
-  repeat = separations.filter_map(row => row.max()).max()
+  repeat = widest_separation(separations)
   rows = match repeat {
     some(widest) => tile_rows(separations, tile, widest, anchor_column(anchor, depths.width))
     none => List.filled(depths.height(), List<T>())  // With no cells, any anchor will do.
@@ -216,6 +218,10 @@ pub fn grow_from_tile<T: Owned + Copy>(
     viewing,
     repeat,
   }
+}
+
+fn widest_separation(rows: [List<Separation>]) -> Separation? {
+  rows.filter_map(row => row.max()).max()
 }
 
 fn anchor_column(anchor: Int?, width: Size) -> Size fails TileProblem {
@@ -301,6 +307,15 @@ pub fn Stereogram.links(self, y: Int) -> List<Link> {
   claim are_in_order(result, @picture.width)
 
   find_links(@separations.rows[y])
+}
+
+// Makes a grid to put above the picture, with two square marks whose sides are `size` cells. A
+// viewer relaxes their eyes until the two become three, and is then looking at the background.
+pub fn Stereogram.guide<T: Owned + Copy>(self, mark: T, blank: T, size: Int = 1) -> Grid<T>
+    fails GuideProblem {
+  background = widest_separation(@separations.rows) else fail :empty_picture
+  if size < 1 { fail :bad_size(size) }
+  draw_marks(@picture.width, background, size, mark, blank)
 }
 
 // Estimates the depths that a viewer would see in any picture, in millimeters behind it. A point
