@@ -37,6 +37,10 @@ pub fn Compression.relief_kept(self) -> F64 {
   if needed == 0 { 1.0 } else { F64(@squeeze.span) / F64(needed) }
 }
 
+// Compresses one more point along with the scene. If it's nearer or farther than all of the scene,
+// its separation may not be comfortable, or even positive.
+internal fn Compression.apply(self, steps: Steps) -> Int { @squeeze.apply(steps) }
+
 // Undoes the compression of a separation, apart from its rounding. The result is in cells.
 internal fn Compression.undo(self, separation: Separation) -> F64 {
   offset = F64(separation * steps_per_cell - @squeeze.start) / @relief_kept()
@@ -67,16 +71,19 @@ internal spec fn Compression.describes(
   }
 }
 
-// Whether a separation is where the even mapping puts a point, give or take its rounding.
 spec fn Squeeze.draws(self, steps: Int, separation: Int) -> Bool {
+  @low <= steps <= @high and @maps(steps, separation)
+}
+
+// Whether a separation is where the even mapping puts a point, give or take its rounding.
+spec fn Squeeze.maps(self, steps: Int, separation: Int) -> Bool {
   offset = separation * steps_per_cell - @start
   relief = @high - @low
-  @low <= steps <= @high
-    and if relief == 0 {
-      -128 < offset <= 128
-    } else {
-      -128 * relief < offset * relief - (steps - @low) * @span <= 128 * relief
-    }
+  if relief == 0 {
+    -128 < offset - (steps - @low) <= 128
+  } else {
+    -128 * relief < offset * relief - (steps - @low) * @span <= 128 * relief
+  }
 }
 
 // Whether no even mapping into the range keeps more of a scene's relief, or keeps as much and moves
@@ -172,7 +179,7 @@ internal fn fit(needed: [List<Steps>], viewing: Viewing) -> (List<List<Separatio
   squeeze = Squeeze.new(low, high, viewing)
   too_near = needed.sum(row => row.count(steps => whole_cells(steps) < viewing.narrowest))
   too_far = needed.sum(row => row.count(steps => whole_cells(steps) > viewing.widest))
-  rows = needed.map(row => row.map(steps => squeeze.apply(steps)))
+  rows = needed.map(row => row.map(steps => Separation(squeeze.apply(steps))))
   report = Compression { too_near, too_far, squeeze }
   proof gentlest_keeps_relief(report, needed, rows, viewing)
   (rows, report)
@@ -191,11 +198,11 @@ fn Squeeze.new(low: Steps, high: Steps, viewing: Viewing) -> Squeeze {
   Squeeze { low, high, start: low.clamp(narrowest, widest - span), span }
 }
 
-fn Squeeze.apply(self, steps: Steps) -> Separation {
-  require @low <= steps <= @high
+// The mapping carries on beyond low and high. A flat scene was only moved, so nothing is squeezed.
+fn Squeeze.apply(self, steps: Steps) -> Int {
+  claim @maps(steps, result)
 
-  claim @draws(steps, result)
-
-  offset = if @high == @low { 0 } else { (steps - @low) * @span / (@high - @low) }
+  rise = steps - @low
+  offset = if @high == @low { rise } else { (rise * @span).floor_div(@high - @low) }
   whole_cells(@start + offset)
 }

@@ -1,11 +1,14 @@
 // Draws the two marks that go above a picture, to help a beginner's eyes settle.
 
+import ./compression { Compression }
 import ./grid { Grid }
-import ./viewing { Separation }
+import ./viewing { Separation, Viewing, whole_cells }
 
 pub type GuideProblem =
   | empty_picture
   | bad_size(size: Int)
+  | bad_depth
+  | uncomfortable_depth(spacing: Int, narrowest: Int, widest: Int)
   | marks_would_touch(size: Int, spacing: Int)
   | marks_would_not_fit(needed: Int, width: Int)
 
@@ -14,12 +17,32 @@ GuideProblem is Shown {
     match self {
       :empty_picture => "the picture has no cells"
       :bad_size(size) => "a mark's size has to be at least 1, and not {size}"
+      :bad_depth => "the depth isn't a place in front of the eyes"
+      :uncomfortable_depth(spacing, narrowest, widest) =>
+        "the depth needs a spacing of {spacing}, but only {narrowest} to {widest} is comfortable"
       :marks_would_touch(size, spacing) =>
         "marks of size {size} would touch at a spacing of {spacing}"
       :marks_would_not_fit(needed, width) =>
         "the marks need {needed} columns, but the picture has {width}"
     }
   }
+}
+
+// Returns the separation that a point at some depth would have in a scene with this compression.
+pub fn spacing_for(depth: F64, viewing: Viewing, compression: Compression?) -> Separation
+    fails GuideProblem {
+  steps = viewing.steps_for(depth) else fail :bad_depth
+  spacing = match compression {
+    some(report) => report.apply(steps)
+    none => whole_cells(steps)
+  }
+
+  // Only the scene was fitted to the range, so a depth beyond it could strain the eyes.
+  if not (viewing.narrowest <= spacing <= viewing.widest) {
+    fail :uncomfortable_depth(spacing, viewing.narrowest, viewing.widest)
+  }
+
+  spacing
 }
 
 // Centers two square marks whose left edges are `spacing` apart. An odd blank goes on the right.

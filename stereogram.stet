@@ -7,7 +7,7 @@ part proofs/stereogram
 import random
 import ./compression { fit, is_comfortable, keeps_relief }
 import ./grid
-import ./guide { draw_marks }
+import ./guide { draw_marks, spacing_for }
 import ./links { are_in_order, find_links, is_seen, left_cell, link_at, right_cell, visible_points }
 import ./matching { are_supported, find_separations, misses_nothing_clear, only_supports, supports }
 import ./texture { repeats_nothing, spread }
@@ -311,11 +311,24 @@ pub fn Stereogram.links(self, y: Int) -> List<Link> {
 
 // Makes a grid to put above the picture, with two square marks whose sides are `size` cells. A
 // viewer relaxes their eyes until the two become three, and is then looking at the background.
-pub fn Stereogram.guide<T: Owned + Copy>(self, mark: T, blank: T, size: Int = 1) -> Grid<T>
-    fails GuideProblem {
+//
+// To lead the eyes elsewhere, give a depth in the same terms as the scene's. It needn't be in the
+// scene, but it's refused if its spacing would be outside the comfortable range.
+pub fn Stereogram.guide<T: Owned + Copy>(
+  self,
+  mark: T,
+  blank: T,
+  size: Int = 1,
+  depth: F64? = none,
+) -> Grid<T> fails GuideProblem {
   background = widest_separation(@separations.rows) else fail :empty_picture
   if size < 1 { fail :bad_size(size) }
-  draw_marks(@picture.width, background, size, mark, blank)
+  spacing = match depth {
+    some(given) => spacing_for(given, @viewing, @compression)
+    none => background
+  }
+
+  draw_marks(@picture.width, spacing, size, mark, blank)
 }
 
 // Estimates the depths that a viewer would see in any picture, in millimeters behind it. A point

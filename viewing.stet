@@ -215,7 +215,7 @@ fn to_steps(cells: F64) -> Steps? {
 }
 
 // Rounds to the nearest cell, and a half upward.
-pub fn whole_cells(steps: Steps) -> Int {
+pub fn whole_cells(steps: Int) -> Int {
   claim -steps_per_cell <= 2 * (steps - result * steps_per_cell) < steps_per_cell
 
   (steps + steps_per_cell / 2).floor_div(steps_per_cell)

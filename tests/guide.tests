@@ -6,6 +6,8 @@ fn coarse() -> Viewing {
   Viewing(5.0, distance: 600.0, eye_gap: 60.0, min_separation: 20.0, max_separation: 35.0)
 }
 
+fn flat(depth: F64) -> Grid<F64> { Grid.filled_by(20, 1, (_, _) => depth) }
+
 fn wall(width: Size, height: Size = 1) -> Grid<F64> {
   Grid.filled_by(width, height, (_, _) => 600.0)
 }
@@ -24,7 +26,9 @@ fn grown(depths: Grid<F64>) -> Stereogram<Char> {
   }
 }
 
-fn guide(depths: Grid<F64>, size: Int = 1) -> Text { grown(depths).guide('O', '.', size).to_text() }
+fn guide(depths: Grid<F64>, size: Int = 1, depth: F64? = none) -> Text {
+  grown(depths).guide('O', '.', size, depth).to_text()
+}
 
 expect grown(wall(20)).guide('O', '.').to_text() == "......O.....O......."
 
@@ -50,6 +54,62 @@ test "the widest point sets the spacing even if it has no link" {
     == "..O.....O..."
 }
 
+test "a depth sets the spacing, whether or not it's in the scene" {
+  expect guide(wall(20), depth: 800.0) == "......O......O......"
+  expect guide(box(300.0), depth: 600.0) == "...........O.....O............"
+  expect guide(box(300.0), depth: 300.0) == "............O...O............."
+  expect guide(box(300.0), depth: 450.0) == "............O....O............"
+}
+
+test "a depth is squeezed along with the scene" {
+  expect guide(box(0.0), depth: 600.0) == "...........O......O..........."
+  expect guide(box(0.0), depth: 300.0) == "...........O.....O............"
+  expect guide(box(0.0), depth: 0.0) == "............O...O............."
+}
+
+test "a depth beyond a squeezed scene is accepted as long as it rounds into the range" {
+  // These need -0.9 cells and 6.9, which are squeezed to 3.55 and 7.45.
+  expect guide(box(0.0), depth: -42.0) == "............O...O............."
+  expect guide(box(0.0), depth: 812.0) == "...........O......O..........."
+
+  // These need -1.1 and 7.1.
+  expect guide(box(0.0), depth: -50.0) fails GuideProblem.uncomfortable_depth(3, 4, 7)
+  expect guide(box(0.0), depth: 870.0) fails GuideProblem.uncomfortable_depth(8, 4, 7)
+}
+
+test "a depth is moved along with a flat scene, and isn't flattened onto it" {
+  // The scene is moved from 0 cells to 4, and a depth of 120 needs 2.
+  expect guide(flat(0.0), depth: 0.0) == ".......O...O........"
+  expect guide(flat(0.0), depth: 120.0) == "......O.....O......."
+
+  // This one is moved from 12 cells to 7, and a depth of 3000 needs 10.
+  expect guide(flat(F64.infinity()), depth: F64.infinity()) == "......O......O......"
+  expect guide(flat(F64.infinity()), depth: 3000.0) == ".......O....O......."
+}
+
+test "a depth is refused if its spacing wouldn't be comfortable" {
+  expect guide(wall(20), depth: 200.0) fails GuideProblem.uncomfortable_depth(3, 4, 7)
+  expect guide(wall(20), depth: 1200.0) fails GuideProblem.uncomfortable_depth(8, 4, 7)
+  expect guide(wall(20), depth: F64.infinity()) fails GuideProblem.uncomfortable_depth(12, 4, 7)
+  expect guide(wall(20), depth: -300.0) fails GuideProblem.uncomfortable_depth(-12, 4, 7)
+
+  // It would be comfortable as it's given, but it's moved with the scene.
+  expect guide(flat(0.0), depth: 600.0) fails GuideProblem.uncomfortable_depth(10, 4, 7)
+}
+
+test "a depth that's moved by millions of cells is refused without a panic" {
+  viewing = Viewing(0.000_02)
+  (scene, depth) = each((-280.0, F64.infinity()), (F64.infinity(), -280.0))
+  made = grow(flat(scene), viewing, letters("a"))
+  expect made.guide('O', '.', depth: depth) fails GuideProblem.uncomfortable_depth(_, _, _)
+}
+
+test "a depth that growing refuses is refused" {
+  depth = each(0.0 / 0.0, -600.0, -599.9999, -F64.infinity())
+  expect grow(flat(depth), coarse(), letters("a")) fails :bad_depth(0, 0)
+  expect guide(wall(20), depth: depth) fails GuideProblem.bad_depth
+}
+
 test "marks may reach both edges, but no further" {
   expect guide(wall(7)) == "O.....O"
   expect guide(wall(7), size: 2) fails GuideProblem.marks_would_not_fit(8, 7)
@@ -61,18 +121,23 @@ expect guide(wall(20), size: each(0, -1, Int.min_value())) fails GuideProblem.ba
 
 test "a picture with no cells has no guide" {
   (width, height) = each((20, 0), (0, 3), (0, 0), (1 << 56, 0))
-  expect guide(wall(width, height)) fails GuideProblem.empty_picture
+  expect guide(wall(width, height), depth: each(none, some(600.0))) fails GuideProblem.empty_picture
 }
 
 test "of several faults, an empty picture is reported first, and a narrow one last" {
-  expect guide(wall(20, 0), size: 0) fails GuideProblem.empty_picture
-  expect guide(wall(3), size: 0) fails GuideProblem.bad_size(0)
+  expect guide(wall(20, 0), size: 0, depth: -600.0) fails GuideProblem.empty_picture
+  expect guide(wall(3), size: 0, depth: -600.0) fails GuideProblem.bad_size(0)
+  expect guide(wall(3), size: 6, depth: -600.0) fails GuideProblem.bad_depth
+  expect guide(wall(3), size: 6, depth: 200.0) fails GuideProblem.uncomfortable_depth(3, 4, 7)
   expect guide(wall(3), size: 6) fails GuideProblem.marks_would_touch(6, 6)
 }
 
 test "a refusal says what's wrong" {
   expect "{GuideProblem.empty_picture}" == "the picture has no cells"
   expect "{GuideProblem.bad_size(0)}" == "a mark's size has to be at least 1, and not 0"
+  expect "{GuideProblem.bad_depth}" == "the depth isn't a place in front of the eyes"
+  expect "{GuideProblem.uncomfortable_depth(3, 4, 7)}"
+    == "the depth needs a spacing of 3, but only 4 to 7 is comfortable"
   expect "{GuideProblem.marks_would_touch(7, 6)}" == "marks of size 7 would touch at a spacing of 6"
   expect "{GuideProblem.marks_would_not_fit(8, 7)}"
     == "the marks need 8 columns, but the picture has 7"
