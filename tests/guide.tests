@@ -147,3 +147,71 @@ test "a guide can hold values that own memory" {
   made = grow(wall(7), coarse(), Grid.filled_by(8, 1, (x, _) => "word {x}"))
   expect made.guide("mark", "-").to_text() == "mark-----mark"
 }
+
+// Reads the spacing off a guide, after checking that it's two whole squares in the right place.
+fn spacing_of(marks: Grid<Char>, width: Int, size: Int) -> Int {
+  top = Grid.from_rows([marks.rows[0]]).to_text()
+  [before, between, after] = top.split_text("O".repeat(size)) else panic("there aren't two marks")
+  expect marks.width == width and marks.rows == List.filled(size, marks.rows[0])
+  expect between.size > 0 and "{before}{between}{after}" == ".".repeat(width - 2 * size)
+  expect 0 <= after.size - before.size <= 1
+  size + between.size
+}
+
+type Depth = Int where -300 <= it <= 3000
+type Depths = List<Depth> where 1 <= it.size <= 12
+type MarkSize = Int where 1 <= it <= 8
+type Width = Int where 1 <= it <= 20
+
+fn stripes(depths: [Depth], width: Size) -> Grid<F64> {
+  Grid.filled_by(width, depths.size, (_, y) => F64(depths[y]))
+}
+
+test "any depth in a scene has marks spaced as it's drawn, unless they'd touch or not fit" (
+  depths: Depths,
+  width: Width,
+  size: MarkSize,
+) {
+  made = grown(stripes(depths, width))
+  drawn = made.separations.rows.map(row => row[0])
+  var cases = List.filled_by(depths.size, y => (some(F64(depths[y])), drawn[y]))
+  cases.push((none, drawn.sorted()[drawn.size - 1]))
+  for (depth, spacing) in cases {
+    if size >= spacing {
+      expect made.guide('O', '.', size, depth) fails GuideProblem.marks_would_touch(_, _)
+    } else if spacing + size > width {
+      expect made.guide('O', '.', size, depth) fails GuideProblem.marks_would_not_fit(_, _)
+    } else {
+      expect spacing_of(made.guide('O', '.', size, depth), width, size) == spacing
+    }
+  }
+}
+
+// The spacing in coarse() before it's rounded, worked out in floats.
+fn plain_spacing(scene: [Depth], depth: Depth, is_compressed: Bool) -> F64 {
+  needed = (scene + [depth]).map(mm => 12.0 * F64(mm) / F64(mm + 600))
+  (of_scene, of_depth) = (needed[..scene.size].sorted_by(cells => cells), needed[scene.size])
+  (nearest, farthest) = (of_scene[0], of_scene[scene.size - 1])
+  if not is_compressed { return of_depth }
+  if farthest - nearest > 3.0 {
+    return 4.0 + 3.0 * (of_depth - nearest) / (farthest - nearest)
+  }
+
+  of_depth + max(4.0 - nearest, 0.0) - max(farthest - 7.0, 0.0)
+}
+
+test "any other depth goes where plain geometry puts it, and is refused only outside the range" (
+  scene: Depths,
+  depth: Depth,
+) {
+  made = grown(stripes(scene, 20))
+  spacing = spacing_of(made.guide('O', '.', depth: F64(depth)), 20, 1) catch GuideProblem(problem) {
+    :uncomfortable_depth(needed, 4, 7) = problem else fail problem
+    expect not (4 <= needed <= 7)
+    needed
+  }
+
+  // The package works in 256ths of a cell, and a depth far beyond the scene magnifies that.
+  expected = plain_spacing(scene, depth, made.compression is not none)
+  expect (F64(spacing) - expected).abs() <= 0.54
+}
