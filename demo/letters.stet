@@ -32,10 +32,8 @@ fn main() {
   strip = shuffled_strip("abcdefghijklmnopqrstuvwxyz".char_list(), depths.height(), seed: 1)
   made = grow(depths, viewing, strip)
 
-  // The guides are one repeat of the background apart.
-  background = made.separations.rows[0][0]
   Console.print("Look through the screen until these two marks become three.\n")
-  Console.print(" ".repeat((depths.width - background) / 2) + "O".pad_end(background) + "O")
+  Console.print(made.guide('O', ' ').to_text())
   Console.print(made.picture.to_text())
   if made.compression is some(report) { Console.print("\n{report}") }
 

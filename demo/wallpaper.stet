@@ -1,4 +1,4 @@
-// Writes wallpaper.bmp, in which a dome rises out of a wall of daisies.
+// Writes wallpaper.bmp, in which a dome rises out of a wall of daisies, below a guide.
 import io
 import math { pi }
 import random
@@ -7,6 +7,7 @@ import ./bitmap { Color, bmp }
 
 const width = 1200
 const height = 780
+const mark_size = 14
 
 const teal = Color { red: 22, green: 72, blue: 84 }
 const cream = Color { red: 238, green: 230, blue: 208 }
@@ -18,7 +19,14 @@ fn main() {
   made = wallpaper(Grid.filled_by(width, height, scene_depth))
   if made.compression is some(report) { Console.print("{report}") }
   Console.print("{made.check()}")
-  io.save("wallpaper.bmp", bmp(made.picture))
+  io.save("wallpaper.bmp", bmp(with_guide(made)))
+}
+
+// A margin above and below the marks keeps them clear of the daisies.
+fn with_guide(made: Stereogram<Color>) -> Grid<Color> {
+  guide = made.guide(mark: teal, blank: cream, size: mark_size)
+  margin = Grid.filled_by(guide.width, mark_size, (_, _) => cream)
+  Grid.from_rows(margin.rows + guide.rows + margin.rows + made.picture.rows)
 }
 
 fn wallpaper(depths: Grid<F64>) -> Stereogram<Color> {

@@ -20,3 +20,13 @@ test "the wall shows every column of a tile that's as wide as the repeat" {
   made = wallpaper(some_rows())
   expect made.picture.rows[0][535..665] == daisies(130).rows[0]
 }
+
+test "the marks are above the daisies, as far apart as the wall's repeat" {
+  made = wallpaper(some_rows())
+  rows = with_guide(made).rows
+  expect rows[42..] == made.picture.rows
+  expect rows[..42]
+    == Grid.filled_by(width, 42, (x, y) => {
+      if 14 <= y < 28 and (528 <= x < 542 or 658 <= x < 672) { teal } else { cream }
+    }).rows
+}
