@@ -71,6 +71,11 @@ internal spec fn Compression.describes(
   }
 }
 
+// Whether a point, in the scene or not, has some separation once it's compressed with the scene.
+internal spec fn Compression.maps(self, steps: Int, separation: Int) -> Bool {
+  @squeeze.maps(steps, separation)
+}
+
 spec fn Squeeze.draws(self, steps: Int, separation: Int) -> Bool {
   @low <= steps <= @high and @maps(steps, separation)
 }
@@ -201,6 +206,9 @@ fn Squeeze.new(low: Steps, high: Steps, viewing: Viewing) -> Squeeze {
 // The mapping carries on beyond low and high. A flat scene was only moved, so nothing is squeezed.
 fn Squeeze.apply(self, steps: Steps) -> Int {
   claim @maps(steps, result)
+  claim every other: Separation {
+    if @maps(steps, other) { other == result }
+  }
 
   rise = steps - @low
   offset = if @high == @low { rise } else { (rise * @span).floor_div(@high - @low) }

@@ -7,7 +7,7 @@ part proofs/stereogram
 import random
 import ./compression { fit, is_comfortable, keeps_relief }
 import ./grid
-import ./guide { draw_marks, spacing_for }
+import ./guide { draw_marks, has_room, is_guide, is_spacing_for, spacing_for }
 import ./links { are_in_order, find_links, is_seen, left_cell, link_at, right_cell, visible_points }
 import ./matching { are_supported, find_separations, misses_nothing_clear, only_supports, supports }
 import ./texture { repeats_nothing, spread }
@@ -321,6 +321,23 @@ pub fn Stereogram.guide<T: Owned + Copy>(
   size: Int = 1,
   depth: F64? = none,
 ) -> Grid<T> fails GuideProblem {
+  // The marks are whole, apart and in their place, and never strain the eyes.
+  claim if succeeds {
+    any spacing: Separation {
+      @is_guide_spacing(spacing, depth)
+        and is_comfortable(@viewing, spacing)
+        and is_guide(result, @picture.width, spacing, size, mark, blank)
+    }
+  }
+
+  // Where there's a spacing, it's the one that's used, and only a lack of room is refused.
+  claim every spacing: Separation {
+    if @is_guide_spacing(spacing, depth) {
+      succeeds == has_room(@picture.width, spacing, size)
+        and if succeeds { is_guide(result, @picture.width, spacing, size, mark, blank) }
+    }
+  }
+
   background = widest_separation(@separations.rows) else fail :empty_picture
   if size < 1 { fail :bad_size(size) }
   spacing = match depth {
@@ -492,6 +509,14 @@ spec fn is_widest(widest: Int, rows: [List<Separation>]) -> Bool {
     and every row in rows {
       every separation in row { separation <= widest }
     }
+}
+
+// Whether a guide for some depth, or for none, should have this spacing.
+spec fn Stereogram.is_guide_spacing(self, spacing: Int, depth: F64?) -> Bool {
+  @picture.width > 0 and @picture.rows.size > 0 and match depth {
+    some(given) => is_spacing_for(spacing, given, @viewing, @compression)
+    none => is_widest(spacing, @separations.rows)
+  }
 }
 
 spec fn tile_row_for<T: Owned>(tile: Grid<T>, y: Int, repeat: Int) -> [T] {

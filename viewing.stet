@@ -22,6 +22,9 @@ pub type Separation = Int where 1 <= it <= max_cells
 // A separation in steps. It's negative for a point in front of the picture.
 pub type Steps = Int where -max_cells * steps_per_cell <= it <= max_cells * steps_per_cell
 
+// Compression can move a separation that's outside the scene by the whole span of Steps.
+type MovedSteps = Int where -3 * max_cells * steps_per_cell <= it <= 3 * max_cells * steps_per_cell
+
 // How the picture will be looked at. Lengths are in millimeters.
 pub type Viewing {
   pub readonly cell_width: F64,
@@ -215,7 +218,7 @@ fn to_steps(cells: F64) -> Steps? {
 }
 
 // Rounds to the nearest cell, and a half upward.
-pub fn whole_cells(steps: Int) -> Int {
+pub fn whole_cells(steps: MovedSteps) -> Int {
   claim -steps_per_cell <= 2 * (steps - result * steps_per_cell) < steps_per_cell
 
   (steps + steps_per_cell / 2).floor_div(steps_per_cell)

@@ -38,6 +38,40 @@ pub proof fn tile_keeps_geometry(
   }
 }
 
+// Marks for a depth in the scene are spaced exactly as a point of that depth is drawn, and are
+// refused only for a lack of room.
+pub proof fn guide_matches_scene(
+  depths: Grid<F64>,
+  viewing: Viewing,
+  texture: Grid<Int>,
+  anchor: Int?,
+  x: Int,
+  y: Int,
+  mark: Int,
+  blank: Int,
+  size: Int,
+) {
+  require 0 <= y < depths.rows.size, 0 <= x < depths.width
+
+  claim if grow(depths, viewing, texture) returns made {
+    spacing = made.separations.rows[y][x]
+    if made.guide(mark, blank, size, depths.rows[y][x]) returns marks {
+      is_guide(marks, depths.width, spacing, size, mark, blank)
+    } else {
+      not has_room(depths.width, spacing, size)
+    }
+  }
+
+  claim if grow_from_tile(depths, viewing, texture, anchor) returns made {
+    spacing = made.separations.rows[y][x]
+    if made.guide(mark, blank, size, depths.rows[y][x]) returns marks {
+      is_guide(marks, depths.width, spacing, size, mark, blank)
+    } else {
+      not has_room(depths.width, spacing, size)
+    }
+  }
+}
+
 // With a good strip, every linked point reads back exactly, and no other point is given a depth.
 pub proof fn good_strip_reads_back(depths: Grid<F64>, viewing: Viewing, strip: Grid<Int>) {
   require strip.width > viewing.widest, every row in strip.rows { repeats_nothing(row) }
