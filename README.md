@@ -48,6 +48,7 @@ There are three demos to start from.
 | `made.repeat` | Is the widest separation in a picture from a tile. It's none for a strip, or if the picture has no cells. |
 | `made.compression` | Is none, or has the counts `too_near` and `too_far`, and `relief_kept()`. |
 | `made.separations`, `made.links(y)` | Give each point's separation in cells, and the pairs of cells that had to match in a row. |
+| `made.guide(mark, blank, size: 1, depth: none)` | Returns a grid with two marks, to put above the picture. |
 | `made.estimate_depth()` | Reads the depths from the picture, and undoes any compression. A point that can't be read is none. |
 | `made.check()` | Counts the points that are `linked`, those that are `recovered` exactly, and the `phantoms` that have a depth only by chance. |
 | `estimate_depth(picture, viewing)` | Reads the depths from a picture alone, as a viewer would see them. Cells have to match exactly. |
@@ -69,6 +70,19 @@ made = grow_from_tile(depths, viewing, letters("(o)-\n-(o)"), anchor: 30)
 - **The pattern wears as it spreads from the anchor.** Each step nearer drops columns for good, and each step back repeats one. So a cliff leaves a streak, and many ups and downs, as in a fence or noisy depths, can wear a row down to a single column. Smooth scenes look best.
 - **Refusals.** An empty tile, or an anchor that isn't a column of the picture, fails with a `TileProblem`. A bad depth fails with a `GrowProblem`, as it does for a strip. If the depths have no cells, any anchor will do.
 
+## Guide marks
+Beginners find the shape sooner with two marks above the picture: they relax their eyes until the two become three. A guide is a separate grid, as wide as the picture and as high as a mark, with values of the picture's type.
+
+```stet
+Console.print(made.guide('O', ' ').to_text())          // Leads the eyes to the background.
+on_box = made.guide('O', ' ', size: 2, depth: 350.0)   // Leads them to the box, with marks of 2 by 2.
+stacked = Grid.from_rows(on_box.rows + made.picture.rows)
+```
+
+- **Spacing** is from one mark's left edge to the other's, and the pair is centered. By default it's the widest separation that any point is drawn with, for a strip as for a tile.
+- **A depth** is in the same terms as the depth grid, and needn't be in the scene. If the scene was compressed, the depth is moved and squeezed along with it.
+- **Refusals.** A guide fails with a `GuideProblem` if the picture has no cells, the size is under 1, the marks would touch or wouldn't fit in the width, or the depth is one that growing refuses. It also fails if the depth's spacing would be outside the comfortable range, which only happens to a depth that's nearer or farther than the whole scene.
+
 ## What's proved
 These hold for every call that returns. They're proved for a texture of Ints. Other types run the same code, and are only tested.
 
@@ -84,6 +98,12 @@ These hold for every call that returns. They're proved for a texture of Ints. Ot
 - Each cell has the value that the rules in NOTES.md give it: for the tile's row, for home, for the cells outward from it, and for a row with no link.
 - The pattern is never shuffled. A row only stays on a column of the tile or moves onward, and goes round exactly once from one end of a link to the other. One step may be a whole turn, so this doesn't rule out a row that has worn down to one column.
 - `grow_from_tile` fails exactly when the tile is empty, `grow` would refuse a depth, or the picture has cells and the anchor isn't one of its columns.
+
+**Guides**
+- A guide is as wide as the picture and as high as a mark. It holds the blank everywhere but in two whole squares, which don't touch and are centered, with any odd column on the right.
+- Their spacing is always between `narrowest` and `widest`. By default it's the widest separation of any point. With a depth, it's that depth's separation, moved, squeezed and rounded as the scene was.
+- Marks for a depth in the scene are spaced exactly as a point of that depth is drawn, from a strip or a tile. They're refused only if the size is under 1, or they would touch or not fit.
+- Any guide is refused for just those reasons, or because the picture has no cells, `grow` would refuse the depth, or its spacing isn't comfortable.
 
 **Compression**
 - It's reported exactly when some point needs a separation that rounds to outside the range. Otherwise each point gets the one that it needs. `too_near` and `too_far` count just those points.
@@ -104,7 +124,8 @@ These hold for every call that returns. They're proved for a texture of Ints. Ot
 ## What's only tested
 - That the links agree with rays traced through a real room.
 - Which separation the estimate picks when several match, and so how much it recovers from a poor strip: 94% of a dome made of black and white dots. A flat wall is read rightly or not at all.
-- How well a picture from a tile reads back, and which problem a refusal names.
+- How well a picture from a tile reads back.
+- Which problem a refusal names, and the numbers in it.
 - A few measurements beyond the limits above, and the geometry closer to the eyes or the horizon than those. That includes accepting a point in front of the picture, and reading it back.
 - Which value of the strip a fresh cell takes, `letters`, `shuffled_strip`, the helpers that fill and print a grid, and the wording of the reports.
 

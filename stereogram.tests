@@ -16,6 +16,10 @@ test "the example in README.md prints what's shown there" {
 
   expect made.compression is none
   expect "{made.check()}" == "268 of 268 linked points read back, with 0 phantoms"
+
+  on_box = made.guide('O', ' ', size: 2, depth: 350.0)
+  stacked = Grid.from_rows(on_box.rows + made.picture.rows)
+  expect stacked.height() == 8 and stacked.to_text().lines()[0].trim() == "OO          OO"
 }
 
 test "letters are counted in Chars, and print as they were read" {
