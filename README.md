@@ -86,11 +86,15 @@ stacked = Grid.from_rows(on_box.rows + made.picture.rows)
 ## What's proved
 These hold for every call that returns. They're proved for a texture of Ints. Other types run the same code, and are only tested.
 
+Most of the rules are about a point's *separation*, which is how many cells apart the two eyes see it. That each depth needs the right separation is proved only within the limits under "Millimeters".
+
+**Nothing here promises that your shape shows.** Separations are drawn in whole cells, so a shallow shape can come out flat, even when `relief_kept()` is 1 and `check()` is perfect. Look at `made.separations` to be sure.
+
 **The picture**
 - Linked cells hold exactly equal values.
 - A point has a link exactly when no nearer point hides it from either eye and both of its cells are in the picture. That's in the scene as it's drawn, after any compression, and with lines of sight rounded to whole cells.
 - The picture is the size of the depth grid, and each row holds only values from its row of the strip or tile.
-- Every separation is between `narrowest` and `widest`, and a nearer depth is never drawn with a wider separation than a farther one.
+- Every point is drawn with a separation between `narrowest` and `widest`, and a nearer depth is never drawn with a wider separation than a farther one.
 - If the strip isn't empty, `grow` accepts all depths from 0 to infinity. It always refuses NaN, and a point at or behind the eyes.
 
 **Tiles**
@@ -102,28 +106,31 @@ These hold for every call that returns. They're proved for a texture of Ints. Ot
 **Guides**
 - A guide is as wide as the picture and as high as a mark. It holds the blank everywhere but in two whole squares, which don't touch and are centered, with any odd column on the right.
 - Their spacing is always between `narrowest` and `widest`. By default it's the widest separation of any point. With a depth, it's that depth's separation, moved, squeezed and rounded as the scene was.
-- Marks for a depth in the scene are spaced exactly as a point of that depth is drawn, from a strip or a tile. They're refused only if the size is under 1, or they would touch or not fit.
-- Any guide is refused for just those reasons, or because the picture has no cells, `grow` would refuse the depth, or its spacing isn't comfortable.
+- Marks for a depth in the scene are spaced exactly as a point of that depth is drawn, from a strip or a tile.
+- A guide fails exactly when the picture has no cells, the size is under 1, the marks would touch or not fit, `grow` would refuse the depth, or its spacing isn't comfortable. The last two never happen to a depth in the scene.
 
 **Compression**
-- It's reported exactly when some point needs a separation that rounds to outside the range. Otherwise each point gets the one that it needs. `too_near` and `too_far` count just those points.
-- It's even, keeps as much relief as the range has room for, and then moves the scene as little as it can. So either the scene takes up the whole range, or each difference between two points is kept to within a cell. One stray point can still use up all of that range, and leave the rest flat.
-- Each difference is drawn as `relief_kept()` times what it was, to within 1.01 cells. Undoing a compression gives back the separation that a point needed, to within 0.51 cells divided by `relief_kept()`.
+- A compression is reported exactly when some point needs a separation that rounds to outside the range. `too_near` and `too_far` count just those points. With no report, each point is drawn with the separation that it needs, to the nearest cell.
+- The separations are squeezed evenly and no more than they have to be, and then moved as little as they can be. So either the scene takes up the whole range, or the difference between any two separations is kept to within a cell. One stray point can still use up that range, and leave the rest flat.
+- The difference between two separations is drawn as `relief_kept()` times what it was, to within 1.01 cells. That's a share of the separations, and not of the depths in millimeters.
+- Undoing a compression gives back the separation that a point needed, to within 0.51 cells divided by `relief_kept()`. So if half the relief was kept, it can be about a cell off.
 
 **Reading back**
-- Both kinds of `estimate_depth` give a point a depth only if its two cells match at a comfortable separation, and always if they match at just one. `made.estimate_depth()` reads the same separations as the picture alone gives, and then undoes the compression.
-- With a good strip, in any scene and any viewing whose `widest` is under twice its `narrowest`, every linked point reads back with the separation that it was drawn with, and no other point gets a depth.
-- The three counts in `check()` are exact.
+- Both kinds of `estimate_depth` only use a comfortable separation at which a point's two cells match. If there's just one, they always use it. Cells can match by chance, so the depth can still be wrong.
+- `made.estimate_depth()` reads the same separations as the picture alone gives, and then undoes the compression.
+- With a good strip, and `widest` under twice `narrowest`, every linked point of any scene reads back with the separation that it was drawn with. No other point gets a depth.
+- The three counts in `check()` are exact. They compare the estimate with what was drawn, and not with the depths that you gave.
 
 **Millimeters.** These are proved for measurements from a nanometer to a thousand kilometers.
 - `narrowest` and `widest` are inside `min_separation` and `max_separation`, to 1 part in 10^13, and one more cell at either end would be outside them. `widest` is under the eye gap.
-- A viewing with room for two separations is accepted, if its range stops at 99.9% of the eye gap and that gap is at most 4 million cells.
-- The separation that a depth needs follows similar triangles, to 0.004 of a cell. That's for depths up to 10^13 mm, and no more than 40% of the way from the picture to the eyes. For separations from 0 to 99.9% of the eye gap, so does the depth that one shows.
-- If the range stops at 99.9% of the eye gap, a scene between `nearest_depth()` and `farthest_depth()` isn't compressed.
+- A viewing with room for two separations is accepted, if `max_separation` is at most 99.9% of the eye gap and that gap is at most 4 million cells.
+- The separation that a depth needs follows similar triangles, to 0.004 of a cell. That's for depths up to 10^13 mm, and no more than 40% of the way from the picture to the eyes.
+- Turning a separation back into a depth follows them too, for separations from 0 to 99.9% of the eye gap.
+- If `widest` is at most 99.9% of the eye gap, a scene between `nearest_depth()` and `farthest_depth()` isn't compressed.
 
 ## What's only tested
 - That the links agree with rays traced through a real room.
-- Which separation the estimate picks when several match, and so how much it recovers from a poor strip: 94% of a dome made of black and white dots. A flat wall is read rightly or not at all.
+- Which separation the estimate picks when several match, and so how much it recovers from a poor strip: 94% of a dome made of black and white dots. A flat wall's linked points are read rightly or not at all. Points near its left and right edges have no link, and can get a wrong depth.
 - How well a picture from a tile reads back.
 - Which problem a refusal names, and the numbers in it.
 - A few measurements beyond the limits above, and the geometry closer to the eyes or the horizon than those. That includes accepting a point in front of the picture, and reading it back.
