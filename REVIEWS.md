@@ -25,3 +25,20 @@ These follow the rules as they're written, but could hurt a user. The worst is f
 6. **A guide refuses a depth that the ticket doesn't list.** Over a wall at 440, a depth of 200 fails, since it needs 9 cells and the range is 11 to 17. This is the open question in NOTES.md.
 
 A tile's wear is as README.md warns, and the owner has settled it. With 0.265 mm cells, a row of 1920 depths of 500 ± 10 mm of noise was down to 35 of the tile's 130 columns at its right edge.
+
+## 2027-01-09, a second review, at 487a0a5
+**I found no bug.** I looked where the first review didn't, and there are three more gaps for the owner.
+
+### What I tried
+- **Other hosts.** 5,000 scenes, with their estimates, reports and guides, came out the same to the bit from JavaScript, WebAssembly, Python and 8 native tasks at once. So did a picture that was grown in a `const`. The package passes `stet release`, and its claims are proved again in a caller's project.
+- **Other values.** Bools, optionals, lists, sets, tuples, variants, records, an empty record and `Frozen` text gave the same pictures, guides and estimates as Ints.
+- **Extreme numbers.** Some 97,000 pictures with lengths from the smallest float to near the largest, eyes from 2 to 4,194,304 cells apart, and the largest and smallest Ints as sizes and anchors. Nothing panicked. A depth can read back as NaN with cells 10^305 mm wide, which no user has.
+- **Known answers and round trips,** in 20,000 random viewings. A wall made by hand read back at the right depth. Growing what was read from a picture gave that picture again. A guide for a depth that was read back had that point's spacing. Inches gave the same separations as millimeters.
+- **Pictures that weren't as grown:** mirrored, stacked under a guide, read with the wrong viewing, and plain noise. Also narrow slots, far scenes, and the demos' bitmaps, which I decoded and of which I looked at two.
+- **Memory.** At 3840 by 2160, a program that grows and reads back peaks at 240 MB, and reading took 3 to 5 s. Growing an A4 page at 850 dots to the inch takes 1.7 GB. README.md's 3 bytes per separation and column is right, and 40 pictures in a row showed no leak.
+
+### For the owner to decide
+These follow the rules as they're written, and the worst is first. All use `Viewing(cell_width: 0.265)` and a picture 960 wide.
+1. **Grain can hide a false surface from `check()`.** Take 200 rows of a wall at 600, and a tile of 130 by 130 with five dots across. The dots line up at 104 cells as well as at 130, and both are comfortable, so the eyes could as well settle at a depth of 389. `check()` rightly says "0 of 166000 linked points read back". Add grain as README.md advises, even just 0 to 3 levels on dots of 200, and it says "166000 of 166000", though the dots still line up at 104. Should README.md advise at most two motifs across a tile, and say that `check()` counts differences too faint to see?
+2. **A shape at the side is left out without a word.** A box at 350 in columns 10 to 39, before a wall at 440, gives just the picture that the bare wall does, and "849 of 849 linked points read back". Up to 49 columns are lost this way at that depth. A depth grid that's 64 wide has no links at all, and gives "0 of 0". NOTES.md has the rule. But README.md's advice for making sure that a shape shows is to look at `made.separations`, and the box is there. Should README.md ask for a margin of half of `widest`, and point to `made.links(y)` too?
+3. **With a narrow strip, a wall behind a shape can be read in front of it.** Take 50 rows of a wall at 580, a box at 400 in columns 300 to 599 of rows 10 to 39, and `shuffled_strip` of 32 Ints with seed 1. The wall's separation is 128, so it also matches at 96, and 9,040 points read back as 339. `check()` shows it, with 18270 of 40940, but `estimate_depth` gives no sign. Strips of 31 or 33 get over 38,000. This is like the first review's gap 4, but in the default range. README.md's "A flat wall's linked points are read rightly or not at all" holds only if the wall is the whole scene. Should it say so?
