@@ -1,5 +1,5 @@
 // Tests whether the check says that a shape is lost, with only what a caller can see.
-import stereogram { Grid, Stereogram, Viewing, grow, grow_from_tile, letters }
+import stereogram { Grid, Viewing, estimate_depth, grow, grow_from_tile, letters }
 
 const warning = "; the depths differ, but the picture shows no shape"
 
@@ -59,4 +59,61 @@ test "a bare wall or a grid with no cells has no shape to lose" {
   expect_check([wall(440.0)], linked: 46, is_lost: false)
   expect_check([], linked: 0, is_lost: false)
   expect_check([[], []], linked: 0, is_lost: false)
+}
+
+// Some of these are drawn alike, some have to be compressed, and the two zeros are equal.
+const levels: List<F64> = [
+  440.0,
+  440.000_000_001,
+  410.0,
+  460.0,
+  400.0,
+  350.0,
+  0.0,
+  -0.0,
+  1.0,
+  -400.0,
+  F64.infinity(),
+]
+
+type Level = Int where 0 <= it < levels.size
+type Width = Int where 0 <= it <= 40
+type Height = Int where 0 <= it <= 3
+
+// A run of cells in one row, at one depth.
+data Patch { level: Level, y: Height, start: Width, length: Width }
+
+data Scene { width: Width, height: Height, wall: Level, patches: List<Patch> }
+
+fn Scene.depths(self) -> Grid<F64> {
+  Grid.filled_by(@width, @height, (x, y) => {
+    patch = @patches.last_where(patch => patch.y == y and 0 <= x - patch.start < patch.length)
+    levels[patch?.level else @wall]
+  })
+}
+
+fn has_two_depths(cells: [F64]) -> Bool { cells.any(a => cells.any(b => a != b)) }
+
+test "in any scene, the check says lost exactly when depths differ and linked separations don't" (
+  scene: Scene,
+) {
+  (depths, viewing) = (scene.depths(), Viewing(cell_width: each(2.1, 7.0)))
+  texture = letters(each("a", "abcdefghijklmnopqrstuvwxyz"))
+  made = each(grow(depths, viewing, texture), grow_from_tile(depths, viewing, texture))
+  var separations = Set<Int>()
+  for y in 0..depths.height() {
+    separations.extend(made.links(y).map(link => link.right - link.left))
+  }
+
+  is_lost = has_two_depths(depths.rows.join([])) and separations.size < 2
+  expect "{made.check()}".ends_with(warning) == is_lost
+}
+
+// This goes by the picture alone, and not by the links.
+test "if a viewer can see only one depth of several, the check says so" (scene: Scene) {
+  (depths, viewing) = (scene.depths(), Viewing(cell_width: each(2.1, 7.0)))
+  made = grow(depths, viewing, letters("abcdefghijklmnopqrstuvwxyz"))
+  seen = estimate_depth(made.picture, viewing).rows.flat_map(row => row.filter_map(depth => depth))
+  expect "{made.check()}".ends_with(warning)
+    == (has_two_depths(depths.rows.join([])) and not has_two_depths(seen))
 }
