@@ -13,6 +13,7 @@
 7. My tile's pattern is never shuffled. From left to right, a row only stays on a column of the tile or moves onward, starting again after the last. From one end of a link to the other, it goes round exactly once, and one step may count as a whole turn.
 8. Marks for a depth in my scene are spaced exactly as a point of that depth is drawn.
 9. A guide has exactly two whole marks, which don't touch.
+10. The check says that my shape is lost exactly when my depths, as I gave them, aren't all equal, and the linked points of the whole picture have fewer than two different separations.
 
 ## Other rules that a user would notice
 - Pictures are for looking through, and not for crossed eyes. A depth is that of the point that's seen through its cell from midway between the eyes.
@@ -21,6 +22,7 @@
 - Surfaces are solid all the way back. If an eye would see two points through one cell, the nearer one has it, so in a slope every second step of one cell leaves a point without a link.
 - What's hidden is judged in the scene as it's drawn. A compressed scene is shallower, so a point that was hidden as I gave it may have a link.
 - A point within half a separation of the left or right edge has no link.
+- For a lost shape, depths are compared exactly, so the smallest difference counts. 0 and -0 are equal.
 - A strip spreads from the left. A cell with nothing to copy takes the column of the strip that has gone unused the longest, so a flat scene uses only the strip's first columns. The strip's rows repeat from the top.
 - With a tile, the repeat is the widest separation that any point is drawn with, linked or not. Row y uses the tile's row y × tile width ÷ repeat, starting again from the top as often as needed. Divisions round down.
 - A row's home is at the linked point nearest to the anchor, or the left one of two. If its separation is s, cell i of the s cells from its left cell shows the tile's column i × tile width ÷ s.

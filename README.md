@@ -50,11 +50,12 @@ There are three demos to start from.
 | `made.separations`, `made.links(y)` | Give each point's separation in cells, and the pairs of cells that had to match in a row. |
 | `made.guide(mark, blank, size: 1, depth: none)` | Returns a grid with two marks, to put above the picture. |
 | `made.estimate_depth()` | Reads the depths from the picture, and undoes any compression. A point that can't be read is none. |
-| `made.check()` | Counts the points that are `linked`, those that are `recovered` exactly, and the `phantoms` that have a depth only by chance. |
+| `made.check()` | Counts the points that are `linked`, those that are `recovered` exactly, and the `phantoms` that have a depth only by chance. `is_lost` says whether the depths differ but the picture shows no shape. |
 | `estimate_depth(picture, viewing)` | Reads the depths from a picture alone, as a viewer would see them. Cells have to match exactly. |
 
 - **Depths** are millimeters behind the picture, so larger is farther. Scale a map of 0 to 1 first, or it will be flat. They may be negative or infinite, but growing fails for NaN and for a point at or behind the eyes.
 - **Compression** applies to the whole scene, if any of it is out of range. The scene is moved as little as possible, and its separations are squeezed evenly if it's still too deep. So fill in any missing depths first: one stray 0 or infinity can cost the rest over half of its relief.
+- **A shape can be lost,** even with a perfect score. Separations are drawn in whole cells, so a shallow shape can come out flat, and points near the left and right edges have no link. So leave a margin of half of `viewing.widest`, rounded up, at each side. `check().is_lost` is true if your depths aren't all equal, and the linked points of the whole picture have fewer than two different separations. The check's text then ends with "; the depths differ, but the picture shows no shape". One shape can still go missing while another shows, and the check doesn't report that. `made.links(y)` has the points that a row does show.
 - **A good strip** is wider than `viewing.widest`, and repeats no value within a row. Then every linked point reads back exactly, as long as `viewing.widest` is under twice `viewing.narrowest`, as it is by default. In a wider range, a near surface can be read as one with twice its separation. NaN matches nothing, so it can't be read back. Any strip with a cell in it is accepted, and `check()` shows how well it works.
 - **Speed.** A picture of 3840 by 2160 takes about 0.2 s to grow, from a strip or a tile, and 2 to 3 s to read back. Reading tries every separation in the range at every cell, and needs about 3 bytes per separation for each column.
 
@@ -88,7 +89,7 @@ These hold for every call that returns. They're proved for a texture of Ints. Ot
 
 Most of the rules are about a point's *separation*, which is how many cells apart the two eyes see it. That each depth needs the right separation is proved only within the limits under "Millimeters".
 
-**Nothing here promises that your shape shows.** Separations are drawn in whole cells, so a shallow shape can come out flat, even when `relief_kept()` is 1 and `check()` is perfect. Look at `made.separations` to be sure.
+**Nothing here promises that your shape shows.** It can be lost even when `relief_kept()` is 1 and the counts in `check()` are perfect, and `is_lost` only tells you if no shape shows at all.
 
 **The picture**
 - Linked cells hold exactly equal values.

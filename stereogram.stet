@@ -33,6 +33,8 @@ pub type Stereogram<T: Owned> {
   // For a picture that's grown from a tile, the widest separation that any point was drawn with.
   // It's none for a strip, and for a picture with no cells.
   pub readonly repeat: Separation?,
+  // Whether the depths, as they were given, weren't all equal.
+  depths_differ: Bool,
 }
   claim @picture.width == @separations.width and @picture.rows.size == @separations.rows.size
 
@@ -146,6 +148,7 @@ pub fn grow<T: Owned + Copy>(depths: Grid<F64>, viewing: Viewing, strip: Grid<T>
     compression,
     viewing,
     repeat: none,
+    depths_differ: has_two_depths(depths),
   }
 }
 
@@ -217,7 +220,12 @@ pub fn grow_from_tile<T: Owned + Copy>(
     compression,
     viewing,
     repeat,
+    depths_differ: has_two_depths(depths),
   }
+}
+
+fn has_two_depths(depths: Grid<F64>) -> Bool {
+  depths.rows.any(row => row.any(depth => depth != depths.rows[0][0]))
 }
 
 fn widest_separation(rows: [List<Separation>]) -> Separation? {
@@ -405,23 +413,29 @@ pub fn Stereogram.estimate_depth<T: Owned + Equal>(self) -> Grid<F64?> {
     .map(found => found.map(cells => @viewing.depth_at(compression.undo(cells))))
 }
 
-// How well the depth can be read back from a picture. Each field counts points.
+// How well the depth can be read back from a picture. Each number counts points.
 pub data Check {
   linked: Int,
   // Linked points that were read with exactly the separation that they were drawn with.
   recovered: Int,
   // Points with no link that were given a depth anyway, because two cells matched by chance.
   phantoms: Int,
+  // Whether the depths differ, but the linked points have fewer than two different separations.
+  // While one shape shows, this is false even if another is missing.
+  is_lost: Bool = false,
 }
 
 Check is Shown {
   fn text(self) -> Text {
-    "{@recovered} of {@linked} linked points read back, with {@phantoms.with_noun("phantom", "phantoms")}"
+    phantoms = @phantoms.with_noun("phantom", "phantoms")
+    warning = if @is_lost { "; the depths differ, but the picture shows no shape" } else { "" }
+    "{@recovered} of {@linked} linked points read back, with {phantoms}{warning}"
   }
 }
 
 // Compares the estimate with what was drawn. A poor score means that the strip is too narrow, or
-// that the strip or tile has too few different values.
+// that the strip or tile has too few different values. A lost shape is too shallow for a whole
+// cell, or too near the side, and can have a perfect score.
 pub fn Stereogram.check<T: Owned + Equal>(self) -> Check {
   claim tallies(result, @separations, find_separations(@picture, @viewing), @picture.height())
 
@@ -436,7 +450,19 @@ pub fn Stereogram.check<T: Owned + Equal>(self) -> Check {
     check.phantoms += row.phantoms
   }
 
-  check
+  Check { ..check, is_lost: @depths_differ and not links_two_separations(@separations.rows) }
+}
+
+fn links_two_separations(rows: [List<Separation>]) -> Bool {
+  var only: Separation? = none
+  for row in rows {
+    for link in find_links(row) {
+      if only is some(separation) and separation != row[link.x] { return true }
+      only = row[link.x]
+    }
+  }
+
+  false
 }
 
 fn check_row(drawn: [Separation], found: [Separation?]) -> Check {

@@ -175,13 +175,14 @@ test "a linked point that's misread is neither recovered nor a phantom" {
 type Depth = Int where -400 <= it <= 3000
 
 // Counts from what any caller can see: the links, and the depths that the picture shows.
-fn plain_check(made: Stereogram<Int>) -> Check {
-  var check = Check { linked: 0, recovered: 0, phantoms: 0 }
+fn plain_check(given: [F64], made: Stereogram<Int>) -> Check {
+  var check = Check { linked: 0, recovered: 0, phantoms: 0 }, separations = Set<Int>()
   for y, row in estimate_depth(made.picture, made.viewing).rows {
     for x, guess in row {
       match made.links(y).first_where(link => link.x == x) {
         some(link) => {
           check.linked += 1
+          separations.add(link.right - link.left)
           if guess == made.viewing.depth_at(F64(link.right - link.left)) { check.recovered += 1 }
         }
         none => if guess is not none { check.phantoms += 1 }
@@ -189,7 +190,7 @@ fn plain_check(made: Stereogram<Int>) -> Check {
     }
   }
 
-  check
+  Check { ..check, is_lost: given.min() != given.max() and separations.size < 2 }
 }
 
 type Shade = Int where 0 <= it <= 2
@@ -202,7 +203,7 @@ test "the check agrees with a plain count, however poor the strip" (
   for (depth, width) in surfaces { row.grow_by(1 + Int(width) % 12, F64(depth)) }
   strip = Grid.filled_by(shades.size + 1, 1, (x, _) => Int(shades.get(x) else 0))
   made = grow(Grid.from_rows([row, row.reversed()]), coarse(), strip)
-  expect made.check() == plain_check(made)
+  expect made.check() == plain_check(row, made)
 }
 
 test "a flat wall is never read as another depth, however poor the strip" (

@@ -17,8 +17,10 @@ fn expect_check(rows: List<List<F64>>, linked: Int, is_lost: Bool) {
   (depths, viewing) = (Grid.from_rows(rows), Viewing(cell_width: 2.1))
   texture = letters("abcdefghijklmnopqrstuvwxyz")
   counts = "{linked} of {linked} linked points read back, with 0 phantoms"
-  expect "{grow(depths, viewing, texture).check()}" == counts + if is_lost { warning } else { "" }
-  expect "{grow_from_tile(depths, viewing, texture).check()}".ends_with(warning) == is_lost
+  check = grow(depths, viewing, texture).check()
+  expect "{check}" == counts + if is_lost { warning } else { "" }
+  expect check.is_lost == is_lost
+  expect grow_from_tile(depths, viewing, texture).check().is_lost == is_lost
 }
 
 test "a box that's too shallow for a whole cell is lost" {
@@ -106,7 +108,8 @@ test "in any scene, the check says lost exactly when depths differ and linked se
   }
 
   is_lost = has_two_depths(depths.rows.join([])) and separations.size < 2
-  expect "{made.check()}".ends_with(warning) == is_lost
+  check = made.check()
+  expect check.is_lost == is_lost and "{check}".ends_with(warning) == is_lost
 }
 
 // This goes by the picture alone, and not by the links.
