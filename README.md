@@ -121,6 +121,7 @@ Most of the rules are about a point's *separation*, which is how many cells apar
 - `made.estimate_depth()` reads the same separations as the picture alone gives, and then undoes the compression.
 - With a good strip, and `widest` under twice `narrowest`, every linked point of any scene reads back with the separation that it was drawn with. No other point gets a depth.
 - The three counts in `check()` are exact. They compare the estimate with what was drawn, and not with the depths that you gave.
+- `is_lost` is true exactly when the depths that you gave aren't all equal, and the linked points have fewer than two different separations, from a strip or a tile.
 
 **Millimeters.** These are proved for measurements from a nanometer to a thousand kilometers.
 - `narrowest` and `widest` are inside `min_separation` and `max_separation`, to 1 part in 10^13, and one more cell at either end would be outside them. `widest` is under the eye gap.

@@ -137,6 +137,8 @@ pub fn grow<T: Owned + Copy>(depths: Grid<F64>, viewing: Viewing, strip: Grid<T>
     }
   }
 
+  claim if succeeds { result.depths_differ == not are_all_equal(depths) }
+
   if strip.width == 0 or strip.height() == 0 { fail :empty_strip }
   (separations, compression) = fit(needed_steps(depths, viewing), viewing)
   rows =
@@ -206,6 +208,8 @@ pub fn grow_from_tile<T: Owned + Copy>(
     }
   }
 
+  claim if succeeds { result.depths_differ == not are_all_equal(depths) }
+
   if tile.width == 0 or tile.height() == 0 { fail TileProblem.empty_tile }
   (separations, compression) = fit(needed_steps(depths, viewing), viewing)
   repeat = widest_separation(separations)
@@ -225,6 +229,8 @@ pub fn grow_from_tile<T: Owned + Copy>(
 }
 
 fn has_two_depths(depths: Grid<F64>) -> Bool {
+  claim result == not are_all_equal(depths)
+
   depths.rows.any(row => row.any(depth => depth != depths.rows[0][0]))
 }
 
@@ -438,6 +444,7 @@ Check is Shown {
 // cell, or too near the side, and can have a perfect score.
 pub fn Stereogram.check<T: Owned + Equal>(self) -> Check {
   claim tallies(result, @separations, find_separations(@picture, @viewing), @picture.height())
+  claim result.is_lost == (@depths_differ and not shows_a_shape(@separations.rows))
 
   found = find_separations(@picture, @viewing)
   var check = Check { linked: 0, recovered: 0, phantoms: 0 }
@@ -454,11 +461,21 @@ pub fn Stereogram.check<T: Owned + Equal>(self) -> Check {
 }
 
 fn links_two_separations(rows: [List<Separation>]) -> Bool {
+  claim result == shows_a_shape(rows)
+
   var only: Separation? = none
-  for row in rows {
-    for link in find_links(row) {
-      if only is some(separation) and separation != row[link.x] { return true }
-      only = row[link.x]
+  for y, row in rows {
+    invariant if only is some(separation) { is_linked_with(rows, separation) }
+    invariant every above in 0..y { links_only(rows[above], rows[above].size, only) }
+
+    for x, is_linked in visible_points(row) {
+      invariant if only is some(separation) { is_linked_with(rows, separation) }
+      invariant every above in 0..y { links_only(rows[above], rows[above].size, only) }
+      invariant links_only(row, x, only)
+
+      if not is_linked { continue }
+      if only is some(separation) and separation != row[x] { return true }
+      only = row[x]
     }
   }
 
@@ -597,6 +614,40 @@ spec fn phantoms_in(drawn: [Separation], found: [Separation?], width: Int) -> In
   require width <= drawn.size == found.size
 
   range_list(0, width).count(x => not is_seen(drawn, x) and found[x] is not none)
+}
+
+spec fn are_all_equal(depths: Grid<F64>) -> Bool {
+  every row in depths.rows {
+    every other_row in depths.rows {
+      every depth in row {
+        every other in other_row { depth == other }
+      }
+    }
+  }
+}
+
+// Whether the linked points of a whole picture have at least two different separations.
+spec fn shows_a_shape(rows: [List<Separation>]) -> Bool {
+  any near: Separation {
+    any far: Separation {
+      near < far and is_linked_with(rows, near) and is_linked_with(rows, far)
+    }
+  }
+}
+
+spec fn is_linked_with(rows: [List<Separation>], separation: Int) -> Bool {
+  any row in rows {
+    any x in 0..row.size { is_seen(row, x) and row[x] == separation }
+  }
+}
+
+// Whether each linked point that's left of column `width` has this separation.
+spec fn links_only(row: [Separation], width: Int, only: Separation?) -> Bool {
+  require width <= row.size
+
+  every x in 0..width {
+    if is_seen(row, x) { only == row[x] }
+  }
 }
 
 spec fn can_draw(depths: Grid<F64>, viewing: Viewing) -> Bool {

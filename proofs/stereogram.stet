@@ -72,6 +72,23 @@ pub proof fn guide_matches_scene(
   }
 }
 
+// The check says that a shape is lost exactly when it is, from a strip or a tile.
+pub proof fn lost_shape_is_reported(
+  depths: Grid<F64>,
+  viewing: Viewing,
+  texture: Grid<Int>,
+  anchor: Int?,
+) {
+  claim if grow(depths, viewing, texture) returns made and made.check() returns check {
+    check.is_lost == (not are_all_equal(depths) and not shows_a_shape(made.separations.rows))
+  }
+
+  claim if grow_from_tile(depths, viewing, texture, anchor) returns made
+      and made.check() returns check {
+    check.is_lost == (not are_all_equal(depths) and not shows_a_shape(made.separations.rows))
+  }
+}
+
 // With a good strip, every linked point reads back exactly, and no other point is given a depth.
 pub proof fn good_strip_reads_back(depths: Grid<F64>, viewing: Viewing, strip: Grid<Int>) {
   require strip.width > viewing.widest, every row in strip.rows { repeats_nothing(row) }
