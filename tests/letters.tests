@@ -1,0 +1,27 @@
+// Tests making a grid from text, with only what a caller can see.
+import stereogram { UnevenRows, letters }
+
+// Returns the words of the refusal, or none if the text is accepted.
+fn refusal(text: Str) -> Text? {
+  _ = letters(text) catch e { return "{e}" }
+  none
+}
+
+test refusal {
+  "e\u{301}a\u{300}" => "U+0301 in row 0 and column 1 doesn't print as one cell"
+  "ab\nc\td"         => "U+0009 in row 1 and column 1 doesn't print as one cell"
+  "ab\rcd"           => "U+000D in row 0 and column 2 doesn't print as one cell"
+  "abc\n\u{feff}cd"  => "U+FEFF in row 1 and column 0 doesn't print as one cell"
+}
+
+test "only a whole line end, and one byte order mark at the very start, are left out" {
+  expect letters("\u{feff}ab\r\ncd\r\n").rows == [['a', 'b'], ['c', 'd']]
+  expect refusal("ab\r") == "U+000D in row 0 and column 2 doesn't print as one cell"
+  expect refusal("\u{feff}\u{feff}") == "U+FEFF in row 0 and column 0 doesn't print as one cell"
+}
+
+test "other characters get one cell each, however wide they print" {
+  expect letters("\u{e9}\u{e0} \u{2605}\u{6f22}").rows == [['é', 'à', ' ', '★', '漢']]
+}
+
+expect letters("abc\nab") fails UnevenRows { row: 1, size: 2, expected: 3 }
