@@ -508,7 +508,21 @@ fn check_row(drawn: [Separation], found: [Separation?]) -> Check {
 
 // Makes a strip of letters, with a row for each line and a cell for each Char.
 pub fn letters(text: Str) -> Grid<Char> fails UnevenRows {
+  claim if succeeds {
+    every row in result.rows {
+      every cell in row { not is_refused(cell) }
+    }
+  }
+
   Grid.from_rows(text.lines().map(line => line.char_list()))
+}
+
+// These don't print as one cell, so the repeats after one wouldn't be the separations.
+table is_refused(character: Char) -> Bool {
+  '\u{0}'..='\u{1f}' or '\u{7f}'..='\u{9f}' => true  // Controls.
+  '\u{300}'..='\u{36f}' => true  // Combining accents.
+  '\u{200b}'..='\u{200f}' or '\u{fe00}'..='\u{fe0f}' or '\u{feff}' => true  // Invisible ones.
+  else => false
 }
 
 // Makes a strip that has all of the values in each row, in an order that the seed decides. With

@@ -25,3 +25,27 @@ test "other characters get one cell each, however wide they print" {
 }
 
 expect letters("abc\nab") fails UnevenRows { row: 1, size: 2, expected: 3 }
+
+test "of all the characters in Unicode, just the controls, accents and invisible ones are refused" {
+  var refused = List<Int>()
+  for code in 0..=0x10ffff {
+    character = Char.of(u32(code)) else continue
+    if refusal("a{character}b") is some(words) {
+      expect words.starts_with("U+{code.hex(4).upper_ascii()} in row 0 and column 1 ")
+      refused.push(code)
+    }
+  }
+
+  ranges = [
+    (0x00, 0x09),
+    (0x0b, 0x1f),
+    (0x7f, 0x9f),
+    (0x300, 0x36f),
+    (0x200b, 0x200f),
+    (0xfe00, 0xfe0f),
+    (0xfeff, 0xfeff),
+  ]
+
+  // The one that's missing is LF, which ends a line.
+  expect refused == ranges.flat_map(((low, high)) => List.filled_by(high - low + 1, i => low + i))
+}
