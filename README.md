@@ -57,6 +57,7 @@ There are three demos to start from.
 - **Compression** applies to the whole scene, if any of it is out of range. The scene is moved as little as possible, and its separations are squeezed evenly if it's still too deep. So fill in any missing depths first: one stray 0 or infinity can cost the rest over half of its relief.
 - **A shape can be lost,** even with a perfect score. Separations are drawn in whole cells, so a shallow shape can come out flat, and points near the left and right edges have no link. So leave a margin of half of `viewing.widest`, rounded up, at each side. `check().is_lost` is true if your depths aren't all equal, and the linked points of the whole picture have fewer than two different separations. The check's text then ends with "; the depths differ, but the picture shows no shape". One shape can still go missing while another shows, and the check doesn't report that. `made.links(y)` has the points that a row does show.
 - **A good strip** is wider than `viewing.widest`, and repeats no value within a row. Then every linked point reads back exactly, as long as `viewing.widest` is under twice `viewing.narrowest`, as it is by default. In a wider range, a near surface can be read as one with twice its separation. NaN matches nothing, so it can't be read back. Any strip with a cell in it is accepted, and `check()` shows how well it works.
+- **Text** has to print as it's counted, or the repeats won't be the separations. So `letters` refuses controls such as a tab (U+0000 to U+001F and U+007F to U+009F), combining accents (U+0300 to U+036F), and invisible characters (U+200B to U+200F, U+FE00 to U+FE0F and U+FEFF). Write `é` as one character. Lines end with LF or CR LF, and a byte order mark at the very start is dropped. The refusal is a `RefusedCharacter`, with the first such `character` and its `row` and `column`, in cells from 0. It comes before any `UnevenRows`. Other characters get one cell each, however wide they print. Grids that are made in other ways, such as by `shuffled_strip`, aren't checked.
 - **Speed.** A picture of 3840 by 2160 takes about 0.2 s to grow, from a strip or a tile, and 2 to 3 s to read back. Reading tries every separation in the range at every cell, and needs about 3 bytes per separation for each column.
 
 ## A tile or a strip?

@@ -506,23 +506,42 @@ fn check_row(drawn: [Separation], found: [Separation?]) -> Check {
   check
 }
 
-// Makes a strip of letters, with a row for each line and a cell for each Char.
-pub fn letters(text: Str) -> Grid<Char> fails UnevenRows {
+// A character that can't be a cell. Rows and columns are counted in cells, from 0.
+pub data RefusedCharacter { character: Char, row: Int, column: Int }
+
+RefusedCharacter is Shown {
+  fn text(self) -> Text {
+    code = Int(@character).hex(4).upper_ascii()
+    "U+{code} in row {@row} and column {@column} doesn't print as one cell"
+  }
+}
+
+// Makes a strip of letters, with a row for each line and a cell for each Char, however wide it
+// prints. It refuses the first control, combining accent or invisible character, before it looks at
+// the rows' lengths. Line ends, and a byte order mark at the very start, are left out.
+pub fn letters(text: Str) -> Grid<Char> fails RefusedCharacter | UnevenRows {
   claim if succeeds {
     every row in result.rows {
       every cell in row { not is_refused(cell) }
     }
   }
 
-  Grid.from_rows(text.lines().map(line => line.char_list()))
+  rows = text.lines().map(line => line.char_list())
+  for row, cells in rows {
+    if cells.find_where(is_refused) is some(column) {
+      fail RefusedCharacter { character: cells[column], row, column }
+    }
+  }
+
+  Grid.from_rows(rows)
 }
 
 // These don't print as one cell, so the repeats after one wouldn't be the separations.
 table is_refused(character: Char) -> Bool {
-  '\u{0}'..='\u{1f}' or '\u{7f}'..='\u{9f}' => true  // Controls.
-  '\u{300}'..='\u{36f}' => true  // Combining accents.
+  '\u{0}'..='\u{1f}' or '\u{7f}'..='\u{9f}' => true                         // Controls.
+  '\u{300}'..='\u{36f}'                     => true                         // Combining accents.
   '\u{200b}'..='\u{200f}' or '\u{fe00}'..='\u{fe0f}' or '\u{feff}' => true  // Invisible ones.
-  else => false
+  else                                      => false
 }
 
 // Makes a strip that has all of the values in each row, in an order that the seed decides. With

@@ -1,5 +1,5 @@
 // Tests making a grid from text, with only what a caller can see.
-import stereogram { UnevenRows, letters }
+import stereogram { RefusedCharacter, UnevenRows, letters }
 
 // Returns the words of the refusal, or none if the text is accepted.
 fn refusal(text: Str) -> Text? {
@@ -24,6 +24,15 @@ test "other characters get one cell each, however wide they print" {
   expect letters("\u{e9}\u{e0} \u{2605}\u{6f22}").rows == [['é', 'à', ' ', '★', '漢']]
 }
 
+// The column is in cells and not bytes, and an earlier row comes before an earlier column.
+expect letters("\u{feff}★é\u{200b}\t\n\t") fails RefusedCharacter {
+  character: '\u{200b}',
+  row: 0,
+  column: 2,
+}
+
+// A refused character comes first even if an earlier row is uneven.
+expect letters("abc\nab\nab\t") fails RefusedCharacter { character: '\t', row: 2, column: 2 }
 expect letters("abc\nab") fails UnevenRows { row: 1, size: 2, expected: 3 }
 
 test "of all the characters in Unicode, just the controls, accents and invisible ones are refused" {
