@@ -124,6 +124,10 @@ Most of the rules are about a point's *separation*, which is how many cells apar
 - The three counts in `check()` are exact. They compare the estimate with what was drawn, and not with the depths that you gave.
 - `is_lost` is true exactly when the depths that you gave aren't all equal, and the linked points have fewer than two different separations, from a strip or a tile.
 
+**Text**
+- A grid from `letters` has just the characters of the text's lines, and never a refused one. That the refused ones are those listed above is tested, for every character in Unicode.
+- `letters` fails exactly when a line has a refused character or the rows are uneven. If there's a refused character, the refusal gives the first one, with its row and column.
+
 **Millimeters.** These are proved for measurements from a nanometer to a thousand kilometers.
 - `narrowest` and `widest` are inside `min_separation` and `max_separation`, to 1 part in 10^13, and one more cell at either end would be outside them. `widest` is under the eye gap.
 - A viewing with room for two separations is accepted, if `max_separation` is at most 99.9% of the eye gap and that gap is at most 4 million cells.
@@ -135,8 +139,8 @@ Most of the rules are about a point's *separation*, which is how many cells apar
 - That the links agree with rays traced through a real room.
 - Which separation the estimate picks when several match, and so how much it recovers from a poor strip: 94% of a dome made of black and white dots. A flat wall's linked points are read rightly or not at all. Points near its left and right edges have no link, and can get a wrong depth.
 - How well a picture from a tile reads back.
-- Which problem a refusal names, and the numbers in it.
+- Which problem a refusal names, and the numbers in it, apart from a refused character.
 - A few measurements beyond the limits above, and the geometry closer to the eyes or the horizon than those. That includes accepting a point in front of the picture, and reading it back.
-- Which value of the strip a fresh cell takes, `letters`, `shuffled_strip`, the helpers that fill and print a grid, and the wording of the reports.
+- Which value of the strip a fresh cell takes, `shuffled_strip`, the helpers that fill and print a grid, and the wording of the reports.
 
 Indexes and arithmetic that the compiler couldn't prove safe are checked at run time.

@@ -520,11 +520,23 @@ RefusedCharacter is Shown {
 // prints. It refuses the first control, combining accent or invisible character, before it looks at
 // the rows' lengths. Line ends, and a byte order mark at the very start, are left out.
 pub fn letters(text: Str) -> Grid<Char> fails RefusedCharacter | UnevenRows {
+  spec lines = text.lines().map(line => line.char_list())
+
   claim if succeeds {
-    every row in result.rows {
-      every cell in row { not is_refused(cell) }
-    }
+    result.rows == lines and result.rows.all(row => has_none_refused(row))
   }
+
+  claim succeeds == lines.all(line => has_none_refused(line) and line.size == lines[0].size)
+
+  // The refusal has the first such character in reading order, and comes before uneven rows.
+  claim if fails RefusedCharacter { character, row, column } {
+    is_refused(character)
+      and lines[row][column] == character
+      and has_none_refused(lines[row][..column])
+      and lines[..row].all(line => has_none_refused(line))
+  }
+
+  claim if fails UnevenRows { .. } { lines.all(line => has_none_refused(line)) }
 
   rows = text.lines().map(line => line.char_list())
   for row, cells in rows {
@@ -681,6 +693,10 @@ spec fn links_only(row: [Separation], width: Int, only: Separation?) -> Bool {
   every x in 0..width {
     if is_seen(row, x) { only == row[x] }
   }
+}
+
+spec fn has_none_refused(cells: [Char]) -> Bool {
+  every cell in cells { not is_refused(cell) }
 }
 
 spec fn can_draw(depths: Grid<F64>, viewing: Viewing) -> Bool {
