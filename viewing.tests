@@ -21,6 +21,19 @@ test "depths and separations follow similar triangles, from the eyes to the hori
   expect (viewing.depth_at(F64(cells)) - depth).abs() <= 1e-9 * depth.abs()
 }
 
+test "a separation that's hugely negative is at the eyes" {
+  viewing = Viewing(cell_width: 2.1)
+  expect viewing.depth_at(each(-1e300, -1e308, -F64.infinity())) == -500.0
+  expect viewing.depth_at(-30.0) == -250.0 and viewing.depth_at(0.0) == 0.0
+  expect viewing.depth_at(F64.infinity()) == F64.infinity()
+  expect viewing.depth_at(0.0 / 0.0).is_nan()
+}
+
+test "with huge cells, a separation that's too long for a float still has its own depth" {
+  viewing = Viewing(1e306, eye_gap: 1e308, min_separation: 2e306, max_separation: 3e306)
+  expect (viewing.depth_at(-300.0) + 375.0).abs() <= 1e-9
+}
+
 test "a point at or behind the eyes has no separation" {
   depth = each(-500.0, -499.999999, -501.0, -F64.infinity(), 0.0 / 0.0)
   expect Viewing(cell_width: 0.25).steps_for(depth) is none
