@@ -169,6 +169,7 @@ pub fn Viewing.farthest_depth(self) -> F64 { @depth_at(F64(@widest)) }
 
 // Returns the depth that a separation shows, given in cells. From the eye gap up, that's infinity.
 pub fn Viewing.depth_at(self, separation: F64) -> F64 {
+  claim result.is_nan() == separation.is_nan()
   claim if @is_ordinary() and 0.0 <= separation and separation * @cell_width <= 0.999 * @eye_gap {
     0.0 <= result <= 1e13 and (@true_separation(result) - separation).abs() <= 1e-4
   }

@@ -34,6 +34,16 @@ test "with huge cells, a separation that's too long for a float still has its ow
   expect (viewing.depth_at(-300.0) + 375.0).abs() <= 1e-9
 }
 
+test "in any viewing, every separation but NaN is at a depth from the eyes to the horizon" (
+  separation: F64,
+  distance: F64,
+) {
+  scale = each(1e-300, 0.265, 2.1, 1e306)
+  viewing = Viewing(scale, distance, 30.0 * scale, 11.0 * scale, 17.0 * scale) catch _ { return }
+  depth = viewing.depth_at(separation)
+  expect if separation.is_nan() { depth.is_nan() } else { depth >= -distance }
+}
+
 test "a point at or behind the eyes has no separation" {
   depth = each(-500.0, -499.999999, -501.0, -F64.infinity(), 0.0 / 0.0)
   expect Viewing(cell_width: 0.25).steps_for(depth) is none
