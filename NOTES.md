@@ -15,6 +15,7 @@
 9. A guide has exactly two whole marks, which don't touch.
 10. The check says that my shape is lost exactly when my depths, as I gave them, aren't all equal, and the linked points of the whole picture have fewer than two different separations.
 11. A grid made from text never holds a control, a combining accent or an invisible character, of those that README.md lists.
+12. Only a separation of NaN gives a depth of NaN.
 
 ## Other rules that a user would notice
 - Pictures are for looking through, and not for crossed eyes. A depth is that of the point that's seen through its cell from midway between the eyes.
@@ -25,6 +26,7 @@
 - A point within half a separation of the left or right edge has no link.
 - For a lost shape, depths are compared exactly, so the smallest difference counts. 0 and -0 are equal.
 - In text, a CR that no LF follows is refused, even at the very end, and so is a second byte order mark at the start.
+- A separation from the eye gap up gives a depth of infinity. One of minus infinity gives minus the distance.
 - A strip spreads from the left. A cell with nothing to copy takes the column of the strip that has gone unused the longest, so a flat scene uses only the strip's first columns. The strip's rows repeat from the top.
 - With a tile, the repeat is the widest separation that any point is drawn with, linked or not. Row y uses the tile's row y × tile width ÷ repeat, starting again from the top as often as needed. Divisions round down.
 - A row's home is at the linked point nearest to the anchor, or the left one of two. If its separation is s, cell i of the s cells from its left cell shows the tile's column i × tile width ÷ s.

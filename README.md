@@ -128,7 +128,7 @@ Most of the rules are about a point's *separation*, which is how many cells apar
 - A grid from `letters` has just the characters of the text's lines, and never a refused one. That the refused ones are those listed above is tested, for every character in Unicode.
 - `letters` fails exactly when a line has a refused character or the rows are uneven. If there's a refused character, the refusal gives the first one, with its row and column.
 
-**Millimeters.** These are proved for measurements from a nanometer to a thousand kilometers.
+**Millimeters.** In any viewing, only a separation of NaN gives a depth of NaN. The rest are proved for measurements from a nanometer to a thousand kilometers.
 - `narrowest` and `widest` are inside `min_separation` and `max_separation`, to 1 part in 10^13, and one more cell at either end would be outside them. `widest` is under the eye gap.
 - A viewing with room for two separations is accepted, if `max_separation` is at most 99.9% of the eye gap and that gap is at most 4 million cells.
 - The separation that a depth needs follows similar triangles, to 0.004 of a cell. That's for depths up to 10^13 mm, and no more than 40% of the way from the picture to the eyes.

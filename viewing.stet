@@ -168,6 +168,7 @@ pub fn Viewing.nearest_depth(self) -> F64 { @depth_at(F64(@narrowest)) }
 pub fn Viewing.farthest_depth(self) -> F64 { @depth_at(F64(@widest)) }
 
 // Returns the depth that a separation shows, given in cells. From the eye gap up, that's infinity.
+// Toward minus infinity, it comes down to minus the distance, which is at the eyes.
 pub fn Viewing.depth_at(self, separation: F64) -> F64 {
   claim result.is_nan() == separation.is_nan()
   claim if @is_ordinary() and 0.0 <= separation and separation * @cell_width <= 0.999 * @eye_gap {
@@ -175,6 +176,12 @@ pub fn Viewing.depth_at(self, separation: F64) -> F64 {
   }
 
   share = separation * @cell_width / @eye_gap
+  if share == -F64.infinity() {
+    // The separation is too long to put in millimeters, so this is the same formula in cells.
+    gap = @eye_gap / @cell_width
+    return @distance * (gap / (gap - separation) - 1.0)
+  }
+
   if share >= 1.0 { F64.infinity() } else { @distance * (share / (1.0 - share)) }
 }
 
