@@ -68,6 +68,7 @@ made = grow_from_tile(depths, viewing, letters("(o)-\n-(o)"), anchor: 30)
 ```
 
 - **A tile that's wider than the separation loses columns,** since values are never blended. A narrower one has some doubled. So draw it `made.repeat` wide, with lines thick enough to survive where the scene is nearer. The repeat doesn't depend on the tile, so grow once with any tile to learn it, as the wallpaper demo does.
+- **Draw one motif across a tile.** Several can line up at a second comfortable separation, and the eyes may settle on that false surface. With cells of 0.265, five dots across a wall at 600 line up at 104 cells as well as at 130, which is a depth of 389. Two can do it too: on a wall at 294, they line up at 88 and 132. `check()` compares exact values, so grain raises its score without curing this. Even grain that's too faint to see takes those five dots from none read back to all.
 - **Areas of flat color read back poorly,** unless they have some grain. With its grain, 99% of the demo reads back. Even then, expect some phantoms where the depth changes.
 - **The pattern wears as it spreads from the anchor.** Each step nearer drops columns for good, and each step back repeats one. So a cliff leaves a streak, and many ups and downs, as in a fence or noisy depths, can wear a row down to a single column. Smooth scenes look best.
 - **Refusals.** An empty tile, or an anchor that isn't a column of the picture, fails with a `TileProblem`. A bad depth fails with a `GrowProblem`, as it does for a strip. If the depths have no cells, any anchor will do.
@@ -138,7 +139,7 @@ Most of the rules are about a point's *separation*, which is how many cells apar
 ## What's only tested
 - That the links agree with rays traced through a real room.
 - Which separation the estimate picks when several match, and so how much it recovers from a poor strip: 94% of a dome made of black and white dots. A flat wall's linked points are read rightly or not at all. Points near its left and right edges have no link, and can get a wrong depth.
-- How well a picture from a tile reads back.
+- How well a picture from a tile reads back, and the false surfaces that several motifs across make.
 - Which problem a refusal names, and the numbers in it, apart from a refused character.
 - A few measurements beyond the limits above, and the geometry closer to the eyes or the horizon than those. That includes accepting a point in front of the picture, and reading it back.
 - Which value of the strip a fresh cell takes, `shuffled_strip`, the helpers that fill and print a grid, and the wording of the reports.

@@ -171,7 +171,8 @@ TileProblem is Shown {
 // fails with the same GrowProblem as in grow.
 //
 // The tile is scaled to the separation without blending, so one that's wider loses columns. Areas
-// of flat color read back poorly unless they have some grain.
+// of flat color read back poorly unless they have some grain. Draw one motif across the tile, since
+// several can line up at a false depth, and grain hides that from the check without curing it.
 pub fn grow_from_tile<T: Owned + Copy>(
   depths: Grid<F64>,
   viewing: Viewing,

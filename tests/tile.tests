@@ -193,3 +193,37 @@ test "within a link the tile's columns start again once, unless only one of them
     }
   }
 }
+
+// A square tile with rows of dots. Its grain adds from 0 to `grain` to each cell.
+fn dots(side: Size, across: Int, grain: Int) -> Grid<Int> {
+  var rng = random.new(1)
+  pitch = side / across
+  Grid.filled_by(side, side, (x, y) => {
+    is_dot = F64(x % pitch - pitch / 2).hypot(F64(y % pitch - pitch / 2)) < F64(pitch) / 3.0
+    (if is_dot { 200 } else { 0 }) + rng.below(grain + 1)
+  })
+}
+
+// The comfortable separations at which all of a picture's dots line up, whatever its grain.
+fn lines_up_at(made: Stereogram<Int>) -> List<Int> {
+  rows = made.picture.map(shade => shade >= 200).rows
+  List.filled_by(made.viewing.widest + 1, cells => cells).filter(cells => {
+    cells >= made.viewing.narrowest and rows.all(row => row[cells..] == row[..row.size - cells])
+  })
+}
+
+test "five dots across make a false surface, and grain only hides it from the check" {
+  (grain, recovered) = each((0, 0), (3, 166_000))
+  made = grow_from_tile(wall(960, 200), Viewing(cell_width: 0.265), dots(130, 5, grain))
+  expect lines_up_at(made) == [104, 130] and made.viewing.depth_at(104.0).round() == 389.0
+
+  check = made.check()
+  expect check.linked == 166_000 and check.recovered == recovered
+}
+
+test "two dots across can make one too, and one dot across doesn't" {
+  (across, expected) = each((2, [88, 132][..]), (1, [88][..]))
+  depths = Grid.filled_by(400, 88, (_, _) => 294.0)
+  made = grow_from_tile(depths, Viewing(cell_width: 0.265), dots(88, across, grain: 3))
+  expect lines_up_at(made) == expected
+}
