@@ -1,7 +1,7 @@
 # Notes
 
 ## Open questions about the spec
-- **What should a guide do for a depth whose spacing isn't comfortable?** The ticket lets a guide's depth be outside the scene, and doesn't list this among its refusals. But with a range of 4 to 7 cells, a wall at 600 and a depth of 200 would put the marks 3 apart, and infinity would put them 12 apart, which breaks rule 3. So such a depth is refused, and the refusal gives the spacing and the range. That never happens to a depth in the scene. The other way is to draw the marks at the nearer end of the range, but then rule 4 needs a way to tell me, and a guide is only a grid.
+None.
 
 ## Rules that must always hold
 1. Linked cells hold exactly equal values.
@@ -40,5 +40,6 @@
 - A guide is a separate grid, as wide as the picture and as high as a mark. Each mark is a square, and the first starts at column (width − spacing − size) ÷ 2, rounding down.
 - A guide's spacing is from one mark's left edge to the other's. By default it's the widest separation that any point is drawn with, linked or not.
 - A guide's depth is moved and squeezed as the scene was, even if it's beyond the scene's nearest or farthest point, and is then rounded as a point's is. A flat scene is only ever moved, so the depth is too.
+- A guide's depth is refused if its spacing would be outside the comfortable range, and the refusal gives the spacing and the range.
 - Of several faults in a guide, a picture with no cells is reported first, then a size under 1, a bad or uncomfortable depth, marks that touch, and last marks that don't fit.
 - A guide's mark and blank aren't compared, so if they're the same value, the marks can't be seen.

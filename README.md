@@ -138,7 +138,7 @@ Most of the rules are about a point's *separation*, which is how many cells apar
 
 ## What's only tested
 - That the links agree with rays traced through a real room.
-- Which separation the estimate picks when several match, and so how much it recovers from a poor strip: 94% of a dome made of black and white dots. A flat wall's linked points are read rightly or not at all. Points near its left and right edges have no link, and can get a wrong depth.
+- Which separation the estimate picks when several match, and so how much it recovers from a poor strip: 94% of a dome made of black and white dots. If the whole scene is a flat wall, its linked points are read rightly or not at all. Points near its left and right edges have no link, and can get a wrong depth.
 - How well a picture from a tile reads back, and the false surfaces that several motifs across make.
 - Which problem a refusal names, and the numbers in it, apart from a refused character.
 - A few measurements beyond the limits above, and the geometry closer to the eyes or the horizon than those. That includes accepting a point in front of the picture, and reading it back.
