@@ -470,7 +470,6 @@ fn links_two_separations(rows: [List<Separation>]) -> Bool {
     invariant every above in 0..y { links_only(rows[above], rows[above].size, only) }
 
     for x, is_linked in visible_points(row) {
-      invariant if only is some(separation) { is_linked_with(rows, separation) }
       invariant every above in 0..y { links_only(rows[above], rows[above].size, only) }
       invariant links_only(row, x, only)
 
