@@ -1,10 +1,7 @@
-// The comfortable range is 10 to 16 cells.
-fn coarse() -> Viewing {
-  Viewing(cell_width: 2.0, min_separation: 20.0, max_separation: 32.0)
-}
+import ./tests/helpers { ranging }
 
 fn fit_cells(cells: [Int]) -> (List<Int>, Compression?) {
-  (rows, compression) = fit([cells.map(n => Steps(n * steps_per_cell))], coarse())
+  (rows, compression) = fit([cells.map(n => Steps(n * steps_per_cell))], ranging(10, 16))
   (rows[0].map(separation => Int(separation)), compression)
 }
 
@@ -33,7 +30,7 @@ test "a deep scene is squeezed evenly, so its outliers aren't flattened" {
 }
 
 test "the report counts the points of every row" {
-  (_, compression) = fit([[0, 3000, 9000], [], [9000, 9000, 2000]], coarse())
+  (_, compression) = fit([[0, 3000, 9000], [], [9000, 9000, 2000]], ranging(10, 16))
   expect compression?.too_near == 2 and compression?.too_far == 3
 }
 
@@ -42,12 +39,12 @@ test "a point that rounds to an end of the range isn't counted" {
   expect report([9, 10, 10, 16, 16, 16, 17, 17]).too_far == 2
 
   // 9.5 cells are 2432 steps, and 16.5 are 4224.
-  (_, compression) = fit([[2431, 2432, 2433, 4222, 4223, 4224]], coarse())
+  (_, compression) = fit([[2431, 2432, 2433, 4222, 4223, 4224]], ranging(10, 16))
   expect compression?.too_near == 1 and compression?.too_far == 1
 }
 
 test "undoing a compression is off by no more than its rounding" (needed: List<Steps>) {
-  (rows, compression) = fit([needed], coarse())
+  (rows, compression) = fit([needed], ranging(10, 16))
   report = compression else return
   for x, steps in needed {
     error = report.undo(rows[0][x]) - F64(steps) / F64(steps_per_cell)
@@ -58,7 +55,7 @@ test "undoing a compression is off by no more than its rounding" (needed: List<S
 type NearbySteps = Int where 0 <= it <= 24 * steps_per_cell
 
 test "the share of relief that's reported is the share that's drawn" (nearby: List<NearbySteps>) {
-  (rows, compression) = fit([nearby.map(steps => Steps(steps))], coarse())
+  (rows, compression) = fit([nearby.map(steps => Steps(steps))], ranging(10, 16))
   report = compression else return
   for x, steps in nearby {
     needed = F64(steps - nearby[0]) / F64(steps_per_cell)

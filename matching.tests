@@ -1,12 +1,9 @@
-// The comfortable range is 4 to 7 cells.
-fn coarse() -> Viewing {
-  Viewing(cell_width: 5.0, min_separation: 20.0, max_separation: 35.0)
-}
+import ./tests/helpers { ranging }
 
 // Draws the separation that's found for each point, or a dot where there's none.
 fn found_in(rows: [Str]) -> Text {
   picture = Grid.from_rows(rows.map(row => row.char_list()))
-  found = find_separations(picture, coarse())
+  found = find_separations(picture, ranging(4, 7))
   found.rows.map(row => row.map(guess => guess.map(n => "{n}") else ".").join("")).join("\n")
 }
 

@@ -1,5 +1,6 @@
 import random
 import tasks
+import ./tests/helpers { five_to_eight, ranging }
 
 test "the example in README.md prints what's shown there" {
   depths = Grid.filled_by(60, 6, (x, y) => if 20 <= x < 40 and 1 <= y < 5 { 350.0 } else { 440.0 })
@@ -31,11 +32,6 @@ test "letters are counted in Chars, and print as they were read" {
 expect letters("").height() == 0
 expect letters("abc\nabc\nab") fails UnevenRows { row: 2, size: 2, expected: 3 }
 
-// The comfortable range is 5 to 8 cells, and the eyes are 15 apart.
-fn coarse() -> Viewing {
-  Viewing(cell_width: 4.0, eye_gap: 60.0, min_separation: 20.0, max_separation: 32.0)
-}
-
 // A block in the middle row, in front of a wall.
 fn block(near: F64, far: F64) -> Grid<F64> {
   Grid.filled_by(30, 3, (x, y) => if y == 1 and 12 <= x < 18 { near } else { far })
@@ -48,7 +44,7 @@ fn in_millimeters(depths: Grid<F64?>) -> List<Text> {
 
 test "a block shortens the repeat, and the strip's rows take turns" {
   // These depths need 5 cells and 7.5, which rounds to 8.
-  made = grow(block(250.0, 500.0), coarse(), letters("abcdefghijkl\nABCDEFGHIJKL"))
+  made = grow(block(250.0, 500.0), five_to_eight(), letters("abcdefghijkl\nABCDEFGHIJKL"))
   expect made.compression is none
   expect made.picture.to_text() == """
     abcdefghabcdefghabcdefghabcdef
@@ -67,7 +63,7 @@ test "a wall that needs exactly the widest comfortable separation is left where 
 }
 
 test "depths from the picture itself to the horizon are compressed" {
-  made = grow(block(0.0, F64.infinity()), coarse(), letters("abcdefghi"))
+  made = grow(block(0.0, F64.infinity()), five_to_eight(), letters("abcdefghi"))
   expect made.compression?.too_near == 6 and made.compression?.too_far == 84
   expect made.compression?.relief_kept() == 0.2
   expect made.separations.rows[1][11..13] == [8, 5]
@@ -77,29 +73,29 @@ test "one stray point can flatten the rest, and the report shows it" {
   scene = block(250.0, 500.0)
   depths =
     Grid.filled_by(30, 3, (x, y) => if x == 0 and y == 0 { -490.0 } else { scene.rows[y][x] })
-  made = grow(depths, coarse(), letters("abcdefghi"))
+  made = grow(depths, five_to_eight(), letters("abcdefghi"))
   expect made.separations.rows[1].all(cells => cells == 8)
   expect made.compression is some(report) and report.too_near == 1 and report.relief_kept() < 0.01
 }
 
 test "a strip can hold values that own memory, or that don't equal themselves" {
-  words = grow(block(250.0, 500.0), coarse(), Grid.filled_by(9, 1, (x, _) => "word {x}"))
+  words = grow(block(250.0, 500.0), five_to_eight(), Grid.filled_by(9, 1, (x, _) => "word {x}"))
   expect words.picture.rows[0][10] == "word 2"
 
-  floats = grow(block(250.0, 500.0), coarse(), Grid.from_rows([[0.0 / 0.0, -0.0, 0.0]]))
+  floats = grow(block(250.0, 500.0), five_to_eight(), Grid.from_rows([[0.0 / 0.0, -0.0, 0.0]]))
   cells = floats.picture.rows[1]
   expect floats.links(1).all(link => cells[link.left].bits() == cells[link.right].bits())
 }
 
 test "a picture that's too small for any link is plain texture" {
   (width, height) = each((0, 0), (0, 2), (4, 0), (4, 2))
-  made = grow(Grid.filled_by(width, height, (_, _) => 300.0), coarse(), letters("abcdef"))
+  made = grow(Grid.filled_by(width, height, (_, _) => 300.0), five_to_eight(), letters("abcdef"))
   expect made.picture.width == width
   expect made.picture.rows == Grid.filled_by(width, height, (x, _) => Char("abcdef"[x])).rows
 }
 
 test "a picture with no rows can be checked, however wide it is" {
-  made = grow(Grid.filled_by(1 << 56, 0, (_, _) => 300.0), coarse(), letters("abcdefghi"))
+  made = grow(Grid.filled_by(1 << 56, 0, (_, _) => 300.0), five_to_eight(), letters("abcdefghi"))
   expect made.check() == Check { linked: 0, recovered: 0, phantoms: 0 }
 }
 
@@ -118,15 +114,19 @@ test "a grid with no cells takes little memory in any call, whatever its shape a
   })
 }
 
-expect grow(block(250.0, 500.0), coarse(), letters(each("", "\n"))) fails :empty_strip
-expect grow(block(each(0.0 / 0.0, -500.0), 500.0), coarse(), letters("a")) fails :bad_depth(12, 1)
+expect grow(block(250.0, 500.0), five_to_eight(), letters(each("", "\n"))) fails :empty_strip
+
+expect grow(block(each(0.0 / 0.0, -500.0), 500.0), five_to_eight(), letters("a")) fails :bad_depth(
+  12,
+  1,
+)
 
 expect "{GrowProblem.bad_depth(12, 1)}"
   == "the depth in column 12 of row 1 isn't a place in front of the eyes"
 
 test "the block can be read back from the picture alone, apart from what it hides" {
-  made = grow(block(250.0, 500.0), coarse(), letters("abcdefghi"))
-  depths = estimate_depth(letters(made.picture.to_text()), coarse())
+  made = grow(block(250.0, 500.0), five_to_eight(), letters("abcdefghi"))
+  depths = estimate_depth(letters(made.picture.to_text()), five_to_eight())
   expect depths.rows[1][9..21].map(depth => depth.map(mm => mm.to_fixed(0)) else "?").join(" ")
     == "571 571 ? 250 250 250 250 250 250 ? ? 571"
 
@@ -135,30 +135,31 @@ test "the block can be read back from the picture alone, apart from what it hide
 }
 
 test "a stereogram's own estimate undoes its compression" {
-  made = grow(block(125.0, 2000.0), coarse(), letters("abcdefghi"))
+  made = grow(block(125.0, 2000.0), five_to_eight(), letters("abcdefghi"))
   row = made.estimate_depth().rows[1]
   expect [5, 14].map(x => row[x].map(mm => mm.to_fixed(0)) else "?") == ["2000", "125"]
 }
 
 test "undoing a compression brings back a point in front of the picture" {
   near = each(-499, -460, -100, -1)
-  row = grow(block(F64(near), 500.0), coarse(), letters("abcdefghi")).estimate_depth().rows[1]
+  row = grow(block(F64(near), 500.0), five_to_eight(), letters("abcdefghi"))
+    .estimate_depth().rows[1]
   expect [5, 14].map(x => row[x].map(mm => mm.to_fixed(0)) else "?") == ["500", "{near}"]
 }
 
 test "after a compression, the estimate still has only the picture to go by" {
-  made = grow(block(125.0, 2000.0), coarse(), letters(each("a", "ab", "abcab", "abcdefghi")))
+  made = grow(block(125.0, 2000.0), five_to_eight(), letters(each("a", "ab", "abcab", "abcdefghi")))
   expect made.compression is not none
 
   // These are the depths before compression that 5, 6, 7 and 8 cells stand for.
   given = Map.of_pairs([("250", "125"), ("333", "333"), ("438", "750"), ("571", "2000")])
-  seen = in_millimeters(estimate_depth(made.picture, coarse()))
+  seen = in_millimeters(estimate_depth(made.picture, five_to_eight()))
   expect in_millimeters(made.estimate_depth()) == seen.map(mm => "{given.get(mm) else mm}")
   expect seen.has("?")
 }
 
 test "the check shows that a strip of one value hides nothing" {
-  check = grow(block(250.0, 500.0), coarse(), letters("a")).check()
+  check = grow(block(250.0, 500.0), five_to_eight(), letters("a")).check()
   expect check.linked == 63 and check.recovered == 0 and check.phantoms > 0
 }
 
@@ -167,7 +168,7 @@ test "a linked point that's misread is neither recovered nor a phantom" {
   // linked  ....oooo.ooo..oo....
   // read    ...66555555555585...
   depths = Grid.filled_by(20, 1, (x, _) => if 9 <= x < 12 { 250.0 } else { 500.0 })
-  made = grow(depths, coarse(), letters("aab"))
+  made = grow(depths, five_to_eight(), letters("aab"))
   expect made.check() == Check { linked: 9, recovered: 4, phantoms: 5 }
   expect "{made.check()}" == "4 of 9 linked points read back, with 5 phantoms"
 }
@@ -202,7 +203,7 @@ test "the check agrees with a plain count, however poor the strip" (
   var row = List<F64>()
   for (depth, width) in surfaces { row.grow_by(1 + Int(width) % 12, F64(depth)) }
   strip = Grid.filled_by(shades.size + 1, 1, (x, _) => Int(shades.get(x) else 0))
-  made = grow(Grid.from_rows([row, row.reversed()]), coarse(), strip)
+  made = grow(Grid.from_rows([row, row.reversed()]), five_to_eight(), strip)
   expect made.check() == plain_check(row, made)
 }
 
@@ -211,10 +212,11 @@ test "a flat wall is never read as another depth, however poor the strip" (
   shades: List<Shade>,
 ) {
   strip = Grid.filled_by(shades.size + 1, 2, (x, y) => Int(shades.get(x + y) else 0))
-  made = grow(Grid.filled_by(30, 3, (_, _) => F64(depth)), coarse(), strip)
+  made = grow(Grid.filled_by(30, 3, (_, _) => F64(depth)), five_to_eight(), strip)
   for y, row in made.estimate_depth().rows {
     for link in made.links(y) {
-      expect row[link.x] is none or row[link.x] == coarse().depth_at(F64(link.right - link.left))
+      expect row[link.x] is none
+        or row[link.x] == five_to_eight().depth_at(F64(link.right - link.left))
     }
   }
 }
@@ -225,14 +227,9 @@ test "any scene reads back exactly, if the strip is wide and repeats nothing" (
 ) {
   var row = List<F64>()
   for (depth, width) in surfaces { row.grow_by(1 + Int(width) % 12, F64(depth)) }
-  strip = Grid.filled_by(coarse().widest + 1 + Int(spare_columns) % 4, 1, (x, _) => x)
-  check = grow(Grid.from_rows([row, row.reversed()]), coarse(), strip).check()
+  strip = Grid.filled_by(five_to_eight().widest + 1 + Int(spare_columns) % 4, 1, (x, _) => x)
+  check = grow(Grid.from_rows([row, row.reversed()]), five_to_eight(), strip).check()
   expect check.recovered == check.linked and check.phantoms == 0
-}
-
-// The comfortable range is from narrowest to widest cells.
-fn ranging(narrowest: Int, widest: Int) -> Viewing {
-  Viewing(1.0, eye_gap: 400.0, min_separation: F64(narrowest), max_separation: F64(widest))
 }
 
 // Whether each linked point reads back as the depth that it shows, and no other point has a depth.
@@ -314,7 +311,7 @@ type MildDepth = Int where 240 <= it <= 600  // These need no compression.
 
 test "of two depths, the nearer is never drawn farther" (row: List<Depth>, mild: List<MildDepth>) {
   depths = each(row.map(depth => F64(depth)), mild.map(depth => F64(depth)))
-  drawn = grow(Grid.from_rows([depths]), coarse(), letters("a")).separations.rows[0]
+  drawn = grow(Grid.from_rows([depths]), five_to_eight(), letters("a")).separations.rows[0]
   order = List.filled_by(depths.size, x => x).sorted_by(x => depths[x])
   expect order.map(x => drawn[x]).is_sorted()
 }
@@ -322,7 +319,7 @@ test "of two depths, the nearer is never drawn farther" (row: List<Depth>, mild:
 // The column in which the ray from an eye to point x crosses a plane at some depth. Eyes are in
 // millimeters from their midpoint, and columns are as they're seen from there.
 fn ray_column(row: [F64], x: Int, eye: F64, plane: F64) -> F64 {
-  (distance, cell_width) = (coarse().distance, coarse().cell_width)
+  (distance, cell_width) = (five_to_eight().distance, five_to_eight().cell_width)
   across = F64(x) * cell_width * (distance + row[x]) / distance
   at_plane = eye + (across - eye) * (distance + plane) / (distance + row[x])
   at_plane * distance / (distance + plane) / cell_width
@@ -345,7 +342,7 @@ test "links agree with rays that are traced to the depths as they were given" (
 ) {
   var row = List<F64>()
   for (depth, width) in surfaces { row.grow_by(1 + Int(width) % 12, F64(depth)) }
-  found = grow(Grid.from_rows([row]), coarse(), letters("a")).links(0)
+  found = grow(Grid.from_rows([row]), five_to_eight(), letters("a")).links(0)
   for x in 0..row.size {
     (left, right) = (ray_column(row, x, -30.0, 0.0), ray_column(row, x, 30.0, 0.0))
     if found.first_where(link => link.x == x) is some(link) {
@@ -360,7 +357,7 @@ test "links agree with rays that are traced to the depths as they were given" (
 
 test "what's hidden is judged in the scene as it's drawn" {
   // As given, this block would hide 7 points on each side.
-  made = grow(block(0.0, F64.infinity()), coarse(), letters("abcdefghi"))
+  made = grow(block(0.0, F64.infinity()), five_to_eight(), letters("abcdefghi"))
   hidden = List.filled_by(22, i => i + 4).filter(x => not made.links(1).any(link => link.x == x))
   expect hidden == [11, 18, 19]
 }

@@ -1,28 +1,16 @@
 // Tests guides, with only what a caller can see.
 import stereogram { Grid, GuideProblem, Stereogram, Viewing, grow, grow_from_tile, letters }
-
-// The comfortable range is 4 to 7 cells. A depth of 600 needs 6, and one of 300 needs 4.
-fn coarse() -> Viewing {
-  Viewing(5.0, distance: 600.0, eye_gap: 60.0, min_separation: 20.0, max_separation: 35.0)
-}
+import ./helpers { box, four_to_seven, wall }
 
 fn flat(depth: F64) -> Grid<F64> { Grid.filled_by(20, 1, (_, _) => depth) }
-
-fn wall(width: Size, height: Size = 1) -> Grid<F64> {
-  Grid.filled_by(width, height, (_, _) => 600.0)
-}
-
-fn box(depth: F64) -> Grid<F64> {
-  Grid.filled_by(30, 1, (x, _) => if 11 <= x <= 18 { depth } else { 600.0 })
-}
 
 // Each test that calls this runs with a strip, and again with a tile.
 fn grown(depths: Grid<F64>) -> Stereogram<Char> {
   texture = letters("abcdefgh")
   if each(true, false) {
-    grow(depths, coarse(), texture)
+    grow(depths, four_to_seven(), texture)
   } else {
-    grow_from_tile(depths, coarse(), texture)
+    grow_from_tile(depths, four_to_seven(), texture)
   }
 }
 
@@ -106,7 +94,7 @@ test "a depth that's moved by millions of cells is refused without a panic" {
 
 test "a depth that growing refuses is refused" {
   depth = each(0.0 / 0.0, -600.0, -599.9999, -F64.infinity())
-  expect grow(flat(depth), coarse(), letters("a")) fails :bad_depth(0, 0)
+  expect grow(flat(depth), four_to_seven(), letters("a")) fails :bad_depth(0, 0)
   expect guide(wall(20), depth: depth) fails GuideProblem.bad_depth
 }
 
@@ -144,7 +132,7 @@ test "a refusal says what's wrong" {
 }
 
 test "a guide can hold values that own memory" {
-  made = grow(wall(7), coarse(), Grid.filled_by(8, 1, (x, _) => "word {x}"))
+  made = grow(wall(7), four_to_seven(), Grid.filled_by(8, 1, (x, _) => "word {x}"))
   expect made.guide("mark", "-").to_text() == "mark-----mark"
 }
 
@@ -187,7 +175,7 @@ test "any depth in a scene has marks spaced as it's drawn, unless they'd touch o
   }
 }
 
-// The spacing in coarse() before it's rounded, worked out in floats.
+// The spacing in four_to_seven() before it's rounded, worked out in floats.
 fn plain_spacing(scene: [Depth], depth: Depth, is_compressed: Bool) -> F64 {
   needed = (scene + [depth]).map(mm => 12.0 * F64(mm) / F64(mm + 600))
   (of_scene, of_depth) = (needed[..scene.size].sorted_by(cells => cells), needed[scene.size])

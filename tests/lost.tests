@@ -4,13 +4,13 @@ import stereogram { Grid, Viewing, estimate_depth, grow, grow_from_tile, letters
 const warning = "; the depths differ, but the picture shows no shape"
 
 // A row of a wall, with a shape in the columns from `start` up to `end`.
-fn shape(near: F64, far: F64, start: Int, end: Int, width: Size = 60) -> List<F64> {
+fn shape_row(near: F64, far: F64, start: Int, end: Int, width: Size = 60) -> List<F64> {
   List.filled_by(width, x => if start <= x < end { near } else { far })
 }
 
-fn box(near: F64, far: F64) -> List<F64> { shape(near, far, 20, 40) }
+fn box_row(near: F64, far: F64) -> List<F64> { shape_row(near, far, 20, 40) }
 
-fn wall(depth: F64, width: Size = 60) -> List<F64> { List.filled(width, depth) }
+fn wall_row(depth: F64, width: Size = 60) -> List<F64> { List.filled(width, depth) }
 
 // Expects a strip to read back every linked point, and a tile to give the same yes or no.
 fn expect_check(rows: List<List<F64>>, linked: Int, is_lost: Bool) {
@@ -24,41 +24,41 @@ fn expect_check(rows: List<List<F64>>, linked: Int, is_lost: Bool) {
 }
 
 test "a box that's too shallow for a whole cell is lost" {
-  expect_check([box(410.0, 460.0)], linked: 46, is_lost: true)
-  expect_check([box(0.0, 1.0)], linked: 49, is_lost: true)
-  expect_check([box(400.0, 460.0)], linked: 45, is_lost: false)
+  expect_check([box_row(410.0, 460.0)], linked: 46, is_lost: true)
+  expect_check([box_row(0.0, 1.0)], linked: 49, is_lost: true)
+  expect_check([box_row(400.0, 460.0)], linked: 45, is_lost: false)
 }
 
 test "a shape at the side is lost unless one of its points is linked" {
-  expect_check([shape(350.0, 440.0, 0, 6)], linked: 46, is_lost: true)
-  expect_check([shape(350.0, 440.0, 0, 7)], linked: 46, is_lost: false)
+  expect_check([shape_row(350.0, 440.0, 0, 6)], linked: 46, is_lost: true)
+  expect_check([shape_row(350.0, 440.0, 0, 7)], linked: 46, is_lost: false)
 }
 
 test "in pixels, a shape at the side that leaves the picture of a bare wall is lost" {
   (viewing, strip) = (Viewing(cell_width: 0.265), Grid.filled_by(140, 1, (x, _) => x))
-  made = grow(Grid.from_rows([shape(350.0, 440.0, 10, 40, width: 960)]), viewing, strip)
-  bare = grow(Grid.from_rows([wall(440.0, width: 960)]), viewing, strip)
+  made = grow(Grid.from_rows([shape_row(350.0, 440.0, 10, 40, width: 960)]), viewing, strip)
+  bare = grow(Grid.from_rows([wall_row(440.0, width: 960)]), viewing, strip)
   expect made.picture.rows == bare.picture.rows
   expect "{bare.check()}" == "849 of 849 linked points read back, with 0 phantoms"
   expect "{made.check()}" == "{bare.check()}{warning}"
 }
 
 test "one shape can go missing unreported while another shows" {
-  expect_check([shape(350.0, 440.0, 0, 6), box(350.0, 440.0)], linked: 90, is_lost: false)
+  expect_check([shape_row(350.0, 440.0, 0, 6), box_row(350.0, 440.0)], linked: 90, is_lost: false)
 }
 
 test "flat rows at different depths are a shape" {
-  expect_check([wall(350.0), wall(440.0)], linked: 94, is_lost: false)
-  expect_check([wall(410.0), wall(460.0)], linked: 92, is_lost: true)
+  expect_check([wall_row(350.0), wall_row(440.0)], linked: 94, is_lost: false)
+  expect_check([wall_row(410.0), wall_row(460.0)], linked: 92, is_lost: true)
 }
 
 test "a shape in a picture with no links is lost" {
-  expect_check([shape(350.0, 440.0, 3, 7, width: 10)], linked: 0, is_lost: true)
+  expect_check([shape_row(350.0, 440.0, 3, 7, width: 10)], linked: 0, is_lost: true)
 }
 
 test "a bare wall or a grid with no cells has no shape to lose" {
-  expect_check([wall(440.0, width: 10)], linked: 0, is_lost: false)
-  expect_check([wall(440.0)], linked: 46, is_lost: false)
+  expect_check([wall_row(440.0, width: 10)], linked: 0, is_lost: false)
+  expect_check([wall_row(440.0)], linked: 46, is_lost: false)
   expect_check([], linked: 0, is_lost: false)
   expect_check([[], []], linked: 0, is_lost: false)
 }

@@ -4,20 +4,10 @@ import stereogram {
   Grid, GrowProblem, Link, Stereogram, TileProblem, Viewing, estimate_depth, grow, grow_from_tile,
   letters,
 }
-
-// The comfortable range is 4 to 7 cells. A depth of 600 needs 6, and one of 300 needs 4.
-fn coarse() -> Viewing {
-  Viewing(5.0, distance: 600.0, eye_gap: 60.0, min_separation: 20.0, max_separation: 35.0)
-}
-
-fn wall(width: Size, height: Size) -> Grid<F64> { Grid.filled_by(width, height, (_, _) => 600.0) }
-
-fn box(depth: F64) -> Grid<F64> {
-  Grid.filled_by(30, 1, (x, _) => if 11 <= x <= 18 { depth } else { 600.0 })
-}
+import ./helpers { box, four_to_seven, wall }
 
 fn tiled(depths: Grid<F64>, tile: Str, anchor: Int? = none) -> Stereogram<Char> {
-  grow_from_tile(depths, coarse(), letters(tile), anchor)
+  grow_from_tile(depths, four_to_seven(), letters(tile), anchor)
 }
 
 test "a wall shows the tile whole from the anchor's link, and reads back" {
@@ -25,7 +15,7 @@ test "a wall shows the tile whole from the anchor's link, and reads back" {
   made = tiled(wall(20, 1), "abcdef", anchor)
   expect made.picture.to_text() == expected and made.repeat == 6
   expect "{made.check()}" == "14 of 14 linked points read back, with 0 phantoms"
-  for read in [made.estimate_depth(), estimate_depth(made.picture, coarse())] {
+  for read in [made.estimate_depth(), estimate_depth(made.picture, four_to_seven())] {
     expect read.rows[0][3..17].all(depth => depth == 600.0)
   }
 }
@@ -69,7 +59,7 @@ test "a picture with no link still has a repeat, and the tile is fitted to it" {
   expect made.picture.to_text() == "aabbc" and made.repeat == 6
 }
 
-expect grow(wall(20, 1), coarse(), letters("abc")).repeat is none
+expect grow(wall(20, 1), four_to_seven(), letters("abc")).repeat is none
 
 expect tiled(wall(20, 1), "abcdef", -1) fails TileProblem.bad_anchor(-1, 20)
 expect tiled(wall(20, 1), "abcdef", 20) fails TileProblem.bad_anchor(20, 20)
@@ -101,10 +91,10 @@ test "depths with no cells give an empty picture with no repeat, whatever the an
 }
 
 test "a tile can hold values that own memory, or that don't equal themselves" {
-  words = grow_from_tile(wall(20, 1), coarse(), Grid.filled_by(6, 1, (x, _) => "word {x}"))
+  words = grow_from_tile(wall(20, 1), four_to_seven(), Grid.filled_by(6, 1, (x, _) => "word {x}"))
   expect words.picture.rows[0][0] == "word 5"
 
-  floats = grow_from_tile(box(300.0), coarse(), Grid.from_rows([[0.0 / 0.0, -0.0, 0.0]]))
+  floats = grow_from_tile(box(300.0), four_to_seven(), Grid.from_rows([[0.0 / 0.0, -0.0, 0.0]]))
   cells = floats.picture.rows[0]
   expect floats.links(0).all(link => cells[link.left].bits() == cells[link.right].bits())
 }
@@ -151,7 +141,7 @@ test "any scene has a strip's geometry, and the values that the rules give" (
   column: u8?,
   seed: Int,
 ) {
-  viewing = each(coarse(), wide_range())
+  viewing = each(four_to_seven(), wide_range())
   depths = rough_scene(viewing, width, overshoot: each(0, 2), seed)
   tile = Grid.filled_by(tile_width, tile_height, (x, y) => (x, y))
   anchor = column.map(x => Int(x) % width)
@@ -181,7 +171,7 @@ test "within a link the tile's columns start again once, unless only one of them
   column: u8,
   seed: Int,
 ) {
-  viewing = each(coarse(), wide_range())
+  viewing = each(four_to_seven(), wide_range())
   depths = rough_scene(viewing, width, overshoot: 0, seed)
   made =
     grow_from_tile(depths, viewing, Grid.filled_by(tile_width, 1, (x, _) => x), Int(column) % width)
