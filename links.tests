@@ -1,3 +1,5 @@
+import ./tests/helpers { row_of }
+
 // Draws a row with an o for each point that has a link.
 fn drawn(row: [Separation]) -> Text {
   linked = find_links(row).map(link => link.x)
@@ -61,8 +63,7 @@ fn clearance(row: [Int], x: Int, eye: F64) -> F64 {
 }
 
 test "links agree with rays that are traced to each eye" (surfaces: List<(SmallSeparation, u8)>) {
-  var row = List<Separation>()
-  for (separation, width) in surfaces { row.grow_by(1 + Int(width) % 9, separation) }
+  row = row_of(surfaces, longest: 9).map(cells => Separation(cells))
   linked = find_links(row).map(link => link.x)
   for x, separation in row {
     room = min(clearance(row, x, -15.0), clearance(row, x, 15.0))

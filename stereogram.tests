@@ -1,6 +1,6 @@
 import random
 import tasks
-import ./tests/helpers { five_to_eight, ranging }
+import ./tests/helpers { five_to_eight, ranging, rough_scene, row_of }
 
 test "the example in README.md prints what's shown there" {
   depths = Grid.filled_by(60, 6, (x, y) => if 20 <= x < 40 and 1 <= y < 5 { 350.0 } else { 440.0 })
@@ -37,9 +37,11 @@ fn block(near: F64, far: F64) -> Grid<F64> {
   Grid.filled_by(30, 3, (x, y) => if y == 1 and 12 <= x < 18 { near } else { far })
 }
 
-// Lists every point's depth, with a question mark where there's none.
-fn in_millimeters(depths: Grid<F64?>) -> List<Text> {
-  depths.rows.flat_map(row => row.map(depth => depth.map(mm => mm.to_fixed(0)) else "?"))
+// A depth to the nearest millimeter, or a question mark if there's none.
+fn in_millimeters(depth: F64?) -> Text { depth.map(mm => mm.to_fixed(0)) else "?" }
+
+fn all_in_millimeters(depths: Grid<F64?>) -> List<Text> {
+  depths.rows.flat_map(row => row.map(in_millimeters))
 }
 
 test "a block shortens the repeat, and the strip's rows take turns" {
@@ -127,7 +129,7 @@ expect "{GrowProblem.bad_depth(12, 1)}"
 test "the block can be read back from the picture alone, apart from what it hides" {
   made = grow(block(250.0, 500.0), five_to_eight(), letters("abcdefghi"))
   depths = estimate_depth(letters(made.picture.to_text()), five_to_eight())
-  expect depths.rows[1][9..21].map(depth => depth.map(mm => mm.to_fixed(0)) else "?").join(" ")
+  expect depths.rows[1][9..21].map(in_millimeters).join(" ")
     == "571 571 ? 250 250 250 250 250 250 ? ? 571"
 
   expect made.estimate_depth().rows == depths.rows
@@ -137,14 +139,14 @@ test "the block can be read back from the picture alone, apart from what it hide
 test "a stereogram's own estimate undoes its compression" {
   made = grow(block(125.0, 2000.0), five_to_eight(), letters("abcdefghi"))
   row = made.estimate_depth().rows[1]
-  expect [5, 14].map(x => row[x].map(mm => mm.to_fixed(0)) else "?") == ["2000", "125"]
+  expect [5, 14].map(x => in_millimeters(row[x])) == ["2000", "125"]
 }
 
 test "undoing a compression brings back a point in front of the picture" {
   near = each(-499, -460, -100, -1)
   row = grow(block(F64(near), 500.0), five_to_eight(), letters("abcdefghi"))
     .estimate_depth().rows[1]
-  expect [5, 14].map(x => row[x].map(mm => mm.to_fixed(0)) else "?") == ["500", "{near}"]
+  expect [5, 14].map(x => in_millimeters(row[x])) == ["500", "{near}"]
 }
 
 test "after a compression, the estimate still has only the picture to go by" {
@@ -153,8 +155,8 @@ test "after a compression, the estimate still has only the picture to go by" {
 
   // These are the depths before compression that 5, 6, 7 and 8 cells stand for.
   given = Map.of_pairs([("250", "125"), ("333", "333"), ("438", "750"), ("571", "2000")])
-  seen = in_millimeters(estimate_depth(made.picture, five_to_eight()))
-  expect in_millimeters(made.estimate_depth()) == seen.map(mm => "{given.get(mm) else mm}")
+  seen = all_in_millimeters(estimate_depth(made.picture, five_to_eight()))
+  expect all_in_millimeters(made.estimate_depth()) == seen.map(mm => "{given.get(mm) else mm}")
   expect seen.has("?")
 }
 
@@ -200,8 +202,7 @@ test "the check agrees with a plain count, however poor the strip" (
   surfaces: List<(Depth, u8)>,
   shades: List<Shade>,
 ) {
-  var row = List<F64>()
-  for (depth, width) in surfaces { row.grow_by(1 + Int(width) % 12, F64(depth)) }
+  row = row_of(surfaces, longest: 12).map(depth => F64(depth))
   strip = Grid.filled_by(shades.size + 1, 1, (x, _) => Int(shades.get(x) else 0))
   made = grow(Grid.from_rows([row, row.reversed()]), five_to_eight(), strip)
   expect made.check() == plain_check(row, made)
@@ -225,8 +226,7 @@ test "any scene reads back exactly, if the strip is wide and repeats nothing" (
   surfaces: List<(Depth, u8)>,
   spare_columns: u8,
 ) {
-  var row = List<F64>()
-  for (depth, width) in surfaces { row.grow_by(1 + Int(width) % 12, F64(depth)) }
+  row = row_of(surfaces, longest: 12).map(depth => F64(depth))
   strip = Grid.filled_by(five_to_eight().widest + 1 + Int(spare_columns) % 4, 1, (x, _) => x)
   check = grow(Grid.from_rows([row, row.reversed()]), five_to_eight(), strip).check()
   expect check.recovered == check.linked and check.phantoms == 0
@@ -261,17 +261,7 @@ test "a good strip reads back exactly in any viewing" (
   viewing =
     ranging(narrowest, each(2 * narrowest - 1, narrowest + 1 + extra_cells % (narrowest - 1)))
 
-  // The scene is several repeats wide, and with some overshoot it has to be compressed.
-  overshoot = each(0, 3)
-  var rng = random.new(seed), cells = narrowest
-  depths = Grid.filled_by(4 * viewing.widest, 3, (_, y) => {
-    if rng.below(1 + 4 * y) == 0 {
-      cells = narrowest - overshoot + rng.below(viewing.widest - narrowest + 1 + 2 * overshoot)
-    }
-
-    viewing.depth_at(F64(cells))
-  })
-
+  depths = rough_scene(viewing, width: 4 * viewing.widest, overshoot: each(0, 3), seed)
   made = grow(depths, viewing, good_strip(viewing, Size(spare_columns % 4), seed))
   check = made.check()
   expect reads_back(made)
@@ -340,8 +330,7 @@ fn clearance(row: [F64], x: Int) -> F64 {
 test "links agree with rays that are traced to the depths as they were given" (
   surfaces: List<(MildDepth, u8)>,
 ) {
-  var row = List<F64>()
-  for (depth, width) in surfaces { row.grow_by(1 + Int(width) % 12, F64(depth)) }
+  row = row_of(surfaces, longest: 12).map(depth => F64(depth))
   found = grow(Grid.from_rows([row]), five_to_eight(), letters("a")).links(0)
   for x in 0..row.size {
     (left, right) = (ray_column(row, x, -30.0, 0.0), ray_column(row, x, 30.0, 0.0))

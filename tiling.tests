@@ -1,4 +1,5 @@
 import ./links { find_links }
+import ./tests/helpers { row_of }
 
 fn laid(row: [Separation], tile: Str, anchor: Size) -> Text {
   require not tile.is_empty()  // An empty tile is refused before anything is laid.
@@ -30,8 +31,7 @@ test "positions never go back, and each link spans one turn, wherever home is" (
   surfaces: List<(SmallSeparation, u8)>,
   tile_width: TileWidth,
 ) {
-  var row = List<Separation>()
-  for (separation, width) in surfaces { row.grow_by(1 + Int(width) % 9, separation) }
+  row = row_of(surfaces, longest: 9).map(cells => Separation(cells))
   links = find_links(row)
   for home in 0..links.size {
     positions = spread_from(home, links, row.size, tile_width)

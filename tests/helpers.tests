@@ -1,4 +1,5 @@
 // The viewings, scenes and other helpers that more than one file of tests uses.
+import random
 import stereogram { Grid, Viewing }
 
 // The comfortable range is 4 to 7 cells. A depth of 600 needs 6, and one of 300 needs 4.
@@ -24,4 +25,24 @@ pub fn wall(width: Size, height: Size = 1) -> Grid<F64> {
 // One row of that wall, 30 wide, with a box in columns 11 to 18.
 pub fn box(depth: F64) -> Grid<F64> {
   Grid.filled_by(30, 1, (x, _) => if 11 <= x <= 18 { depth } else { 600.0 })
+}
+
+// The rows get smoother from the top. With some overshoot, the scene has to be compressed.
+pub fn rough_scene(viewing: Viewing, width: Size, overshoot: Int, seed: Int) -> Grid<F64> {
+  var rng = random.new(seed), cells: Int = viewing.narrowest
+  Grid.filled_by(width, 5, (_, y) => {
+    if rng.below(1 + 3 * y) == 0 {
+      choices = viewing.widest - viewing.narrowest + 1 + 2 * overshoot
+      cells = viewing.narrowest - overshoot + rng.below(choices)
+    }
+
+    viewing.depth_at(F64(cells))
+  })
+}
+
+// Lays generated surfaces side by side, each from 1 to `longest` cells wide.
+pub fn row_of<T: Owned + Copy>(surfaces: [(T, u8)], longest: Int) -> List<T> {
+  var row = List<T>()
+  for (value, width) in surfaces { row.grow_by(1 + Int(width) % longest, value) }
+  row
 }

@@ -4,7 +4,7 @@ import stereogram {
   Grid, GrowProblem, Link, Stereogram, TileProblem, Viewing, estimate_depth, grow, grow_from_tile,
   letters,
 }
-import ./helpers { box, four_to_seven, wall }
+import ./helpers { box, four_to_seven, rough_scene, wall }
 
 fn tiled(depths: Grid<F64>, tile: Str, anchor: Int? = none) -> Stereogram<Char> {
   grow_from_tile(depths, four_to_seven(), letters(tile), anchor)
@@ -113,19 +113,6 @@ fn plain_column(links: [Link], x: Int, tile_width: Int, repeat: Int, anchor: Int
   }
 
   (cell - home.left) * tile_width / (home.right - home.left)
-}
-
-// The rows get smoother from the top. With some overshoot, the scene has to be compressed.
-fn rough_scene(viewing: Viewing, width: Size, overshoot: Int, seed: Int) -> Grid<F64> {
-  var rng = random.new(seed), cells: Int = viewing.narrowest
-  Grid.filled_by(width, 5, (_, y) => {
-    if rng.below(1 + 3 * y) == 0 {
-      choices = viewing.widest - viewing.narrowest + 1 + 2 * overshoot
-      cells = viewing.narrowest - overshoot + rng.below(choices)
-    }
-
-    viewing.depth_at(F64(cells))
-  })
 }
 
 // The comfortable range is 1 to 11 cells.
