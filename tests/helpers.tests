@@ -27,6 +27,11 @@ pub fn box(depth: F64) -> Grid<F64> {
   Grid.filled_by(30, 1, (x, _) => if 11 <= x <= 18 { depth } else { 600.0 })
 }
 
+// A block in the middle row, in front of a wall.
+pub fn block(near: F64, far: F64) -> Grid<F64> {
+  Grid.filled_by(30, 3, (x, y) => if y == 1 and 12 <= x < 18 { near } else { far })
+}
+
 // The rows get smoother from the top. With some overshoot, the scene has to be compressed.
 pub fn rough_scene(viewing: Viewing, width: Size, overshoot: Int, seed: Int) -> Grid<F64> {
   var rng = random.new(seed), cells: Int = viewing.narrowest
@@ -46,3 +51,13 @@ pub fn row_of<T: Owned + Copy>(surfaces: [(T, u8)], longest: Int) -> List<T> {
   for (value, width) in surfaces { row.grow_by(1 + Int(width) % longest, value) }
   row
 }
+
+// In five_to_eight(), wild depths usually have to be compressed, and mild ones never do.
+pub type WildDepth = Int where -400 <= it <= 3000
+pub type MildDepth = Int where 240 <= it <= 600
+
+// With so few values, a strip has many that match by chance.
+pub type Shade = Int where 0 <= it <= 2
+
+// A depth to the nearest millimeter, or a question mark if there's none.
+pub fn in_millimeters(depth: F64?) -> Text { depth.map(mm => mm.to_fixed(0)) else "?" }
