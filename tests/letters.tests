@@ -1,6 +1,14 @@
 // Tests making a grid from text, with only what a caller can see.
 import stereogram { RefusedCharacter, UnevenRows, letters }
 
+test "letters are counted in Chars, and print as they were read" {
+  grid = letters("añb\n★ c\n")
+  expect grid.width == 3 and grid.height() == 2
+  expect grid.to_text() == "añb\n★ c"
+}
+
+expect letters("").height() == 0
+
 // Returns the words of the refusal, or none if the text is accepted.
 fn refusal(text: Str) -> Text? {
   _ = letters(text) catch e { return "{e}" }
@@ -34,6 +42,7 @@ expect letters("\u{feff}★é\u{200b}\t\n\t") fails RefusedCharacter {
 // A refused character comes first even if an earlier row is uneven.
 expect letters("abc\nab\nab\t") fails RefusedCharacter { character: '\t', row: 2, column: 2 }
 expect letters("abc\nab") fails UnevenRows { row: 1, size: 2, expected: 3 }
+expect letters("abc\nabc\nab") fails UnevenRows { row: 2, size: 2, expected: 3 }
 
 test "of all the characters in Unicode, just the controls, accents and invisible ones are refused" {
   var refused = List<Int>()

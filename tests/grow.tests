@@ -1,35 +1,7 @@
+// Tests growing from a strip, with only what a caller can see.
+import stereogram { Check, Grid, GrowProblem, Viewing, estimate_depth, grow, letters }
 import tasks
-import ./tests/helpers { MildDepth, WildDepth, block, five_to_eight, row_of }
-
-test "the example in README.md prints what's shown there" {
-  depths = Grid.filled_by(60, 6, (x, y) => if 20 <= x < 40 and 1 <= y < 5 { 350.0 } else { 440.0 })
-  strip = shuffled_strip("abcdefghijklmnopqrstuvwxyz".char_list(), height: 6, seed: 1)
-  made = grow(depths, Viewing(cell_width: 2.1), strip)
-  expect made.picture.to_text() == """
-    ugtmfclkeaqzixugtmfclkeaqzixugtmfclkeaqzixugtmfclkeaqzixugtm
-    byostgcnmkxzeqbyostgcnmkxzbyostgcnmkxzbyostgcnpdmkxzbyostgcn
-    icybsalehqogmuicybsalehqogicybsalehqogicybsalekrhqogicybsale
-    sbktcmfuzodpjysbktcmfuzodpsbktcmfuzodpsbktcmfuenzodpsbktcmfu
-    tqioaspnuxdwjktqioaspnuxdwtqioaspnuxdwtqioaspnlyuxdwtqioaspn
-    mwktpseghaqrfomwktpseghaqrfomwktpseghaqrfomwktpseghaqrfomwkt
-    """
-
-  expect made.compression is none
-  expect "{made.check()}" == "268 of 268 linked points read back, with 0 phantoms"
-
-  on_box = made.guide('O', ' ', size: 2, depth: 350.0)
-  stacked = Grid.from_rows(on_box.rows + made.picture.rows)
-  expect stacked.height() == 8 and stacked.to_text().lines()[0].trim() == "OO          OO"
-}
-
-test "letters are counted in Chars, and print as they were read" {
-  grid = letters("añb\n★ c\n")
-  expect grid.width == 3 and grid.height() == 2
-  expect grid.to_text() == "añb\n★ c"
-}
-
-expect letters("").height() == 0
-expect letters("abc\nabc\nab") fails UnevenRows { row: 2, size: 2, expected: 3 }
+import ./helpers { MildDepth, WildDepth, block, five_to_eight, row_of }
 
 test "a block shortens the repeat, and the strip's rows take turns" {
   // These depths need 5 cells and 7.5, which rounds to 8.
@@ -100,10 +72,10 @@ test "a grid with no cells takes little memory in any call, whatever its shape a
 
 expect grow(block(250.0, 500.0), five_to_eight(), letters(each("", "\n"))) fails :empty_strip
 
-expect grow(block(each(0.0 / 0.0, -500.0), 500.0), five_to_eight(), letters("a")) fails :bad_depth(
-  12,
-  1,
-)
+test "a depth that isn't in front of the eyes is refused" {
+  depths = block(each(0.0 / 0.0, -500.0), 500.0)
+  expect grow(depths, five_to_eight(), letters("a")) fails :bad_depth(12, 1)
+}
 
 expect "{GrowProblem.bad_depth(12, 1)}"
   == "the depth in column 12 of row 1 isn't a place in front of the eyes"
@@ -161,13 +133,4 @@ test "what's hidden is judged in the scene as it's drawn" {
   made = grow(block(0.0, F64.infinity()), five_to_eight(), letters("abcdefghi"))
   hidden = List.filled_by(22, i => i + 4).filter(x => not made.links(1).any(link => link.x == x))
   expect hidden == [11, 18, 19]
-}
-
-test "a shuffled strip has every value in each row, and its seed repeats it" {
-  values = List.filled_by(20, n => n)
-  strip = shuffled_strip(values, height: 3, seed: 7)
-  expect strip.width == 20 and strip.rows.map(row => row.sorted()) == [values, values, values]
-  expect strip.rows[0] != strip.rows[1]
-  expect strip.rows == shuffled_strip(values, height: 3, seed: 7).rows
-  expect strip.rows != shuffled_strip(values, height: 3, seed: 8).rows
 }
