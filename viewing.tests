@@ -140,6 +140,20 @@ expect Viewing(cell_width: 1.0, min_separation: 40.0) fails :range_too_narrow
 expect Viewing(cell_width: 1.0, min_separation: 1e300) fails :range_too_narrow
 expect Viewing(cell_width: 1e-9) fails :cells_too_small
 
+// Returns the words of the refusal, or none if the measurements are accepted.
+fn refusal(cell_width: F64, eye_gap: F64) -> Text? {
+  _ = Viewing(cell_width, eye_gap: eye_gap) catch e { return "{e}" }
+  none
+}
+
+test "a refusal says what's wrong" {
+  expect refusal(0.0, eye_gap: 63.0) == "cell_width has to be a finite number above 0"
+  expect refusal(1.0, eye_gap: 36.0) == "max_separation has to be less than eye_gap"
+  expect refusal(15.0, eye_gap: 63.0)
+    == "fewer than two whole numbers of cells lie between min_separation and max_separation"
+  expect refusal(1e-9, eye_gap: 63.0) == "eye_gap can't be more than 4194304 times cell_width"
+}
+
 test "the eyes can be 4,194,304 cells apart, and no more" {
   expect cells_for(Viewing(cell_width: 1.0, eye_gap: 4_194_304.0), F64.infinity()) == 4_194_304
   expect Viewing(cell_width: 1.0, eye_gap: 4_194_305.0) fails :cells_too_small

@@ -1,6 +1,6 @@
 // Tests the counts that the check gives, with only what a caller can see.
 import stereogram { Check, Grid, Stereogram, estimate_depth, grow, letters }
-import ./helpers { Shade, WildDepth, block, five_to_eight, row_of }
+import ./helpers { Shade, WildDepth, block, box_row, five_to_eight, row_of, terminal }
 
 test "the check shows that a strip of one value hides nothing" {
   check = grow(block(250.0, 500.0), five_to_eight(), letters("a")).check()
@@ -15,6 +15,11 @@ test "a linked point that's misread is neither recovered nor a phantom" {
   made = grow(depths, five_to_eight(), letters("aab"))
   expect made.check() == Check { linked: 9, recovered: 4, phantoms: 5 }
   expect "{made.check()}" == "4 of 9 linked points read back, with 5 phantoms"
+}
+
+test "one phantom is reported in the singular" {
+  made = grow(Grid.from_rows([box_row(400.0, 440.0)]), terminal(), letters("abcdefgh"))
+  expect "{made.check()}" == "45 of 45 linked points read back, with 1 phantom"
 }
 
 test "a picture with no rows can be checked, however wide it is" {

@@ -1,7 +1,11 @@
 // Tests growing from a strip, with only what a caller can see.
-import stereogram { Check, Grid, GrowProblem, Viewing, estimate_depth, grow, letters }
+import stereogram {
+  Check, Grid, GrowProblem, Viewing, estimate_depth, grow, grow_from_tile, letters,
+}
 import tasks
-import ./helpers { MildDepth, WildDepth, block, five_to_eight, row_of }
+import ./helpers {
+  MildDepth, WildDepth, a_to_z, block, box_row, five_to_eight, row_of, shape_row, terminal, wall,
+}
 
 test "a block shortens the repeat, and the strip's rows take turns" {
   // These depths need 5 cells and 7.5, which rounds to 8.
@@ -28,6 +32,15 @@ test "depths from the picture itself to the horizon are compressed" {
   expect made.compression?.too_near == 6 and made.compression?.too_far == 84
   expect made.compression?.relief_kept() == 0.2
   expect made.separations.rows[1][11..13] == [8, 5]
+}
+
+test "one point that's too near moves the whole scene, which keeps its relief" {
+  made = grow(Grid.from_rows([shape_row(200.0, 440.0, 30, 31)]), terminal(), a_to_z())
+  expect made.separations.rows[0] == List.filled_by(60, x => if x == 30 { 11 } else { 16 })
+  expect made.compression.map(report => "{report}")
+    == "1 point was too near and 0 too far, so the scene was moved into range and keeps 100.0% of its relief"
+
+  expect "{made.check()}" == "39 of 39 linked points read back, with 0 phantoms"
 }
 
 test "one stray point can flatten the rest, and the report shows it" {
@@ -79,6 +92,21 @@ test "a depth that isn't in front of the eyes is refused" {
 
 expect "{GrowProblem.bad_depth(12, 1)}"
   == "the depth in column 12 of row 1 isn't a place in front of the eyes"
+
+test "an empty strip is refused before a bad depth, and even if the depths have no cells" {
+  depths = each(Grid.from_rows([box_row(0.0 / 0.0, 440.0)]), wall(0, 0))
+  expect grow(depths, terminal(), letters("")) fails :empty_strip
+}
+
+expect "{GrowProblem.empty_strip}" == "the strip has no cells"
+
+test "of two bad depths, the first in reading order is refused, from a strip or a tile" {
+  depths = Grid.from_rows([shape_row(-500.0, 440.0, 50, 51), shape_row(0.0 / 0.0, 440.0, 3, 4)])
+  expect grow(depths, terminal(), a_to_z()) fails :bad_depth(50, 0)
+  expect grow_from_tile(depths, terminal(), a_to_z()) fails GrowProblem.bad_depth(50, 0)
+  expect "{GrowProblem.bad_depth(50, 0)}"
+    == "the depth in column 50 of row 0 isn't a place in front of the eyes"
+}
 
 test "of two depths, the nearer is never drawn farther" (
   row: List<WildDepth>,

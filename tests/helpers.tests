@@ -1,6 +1,6 @@
 // The viewings, scenes and other helpers that more than one file of tests uses.
 import random
-import stereogram { Grid, Viewing }
+import stereogram { Grid, Viewing, letters }
 
 // The comfortable range is 4 to 7 cells. A depth of 600 needs 6, and one of 300 needs 4.
 pub fn four_to_seven() -> Viewing {
@@ -12,10 +12,15 @@ pub fn five_to_eight() -> Viewing {
   Viewing(cell_width: 4.0, eye_gap: 60.0, min_separation: 20.0, max_separation: 32.0)
 }
 
+// The default measurements, with letters for cells. The comfortable range is 11 to 17 of them.
+pub fn terminal() -> Viewing { Viewing(cell_width: 2.1) }
+
 // The comfortable range is from narrowest to widest cells.
 pub fn ranging(narrowest: Int, widest: Int) -> Viewing {
   Viewing(1.0, eye_gap: 400.0, min_separation: F64(narrowest), max_separation: F64(widest))
 }
+
+pub fn a_to_z() -> Grid<Char> { letters("abcdefghijklmnopqrstuvwxyz") }
 
 // A bare wall at a depth of 600.
 pub fn wall(width: Size, height: Size = 1) -> Grid<F64> {
@@ -27,10 +32,20 @@ pub fn box(depth: F64) -> Grid<F64> {
   Grid.filled_by(30, 1, (x, _) => if 11 <= x <= 18 { depth } else { 600.0 })
 }
 
-// A block in the middle row, in front of a wall.
+// Three rows of a wall, 30 wide, with a block in columns 12 to 17 of the middle one.
 pub fn block(near: F64, far: F64) -> Grid<F64> {
   Grid.filled_by(30, 3, (x, y) => if y == 1 and 12 <= x < 18 { near } else { far })
 }
+
+// A row of a wall, with a shape in the columns from `start` up to `end`.
+pub fn shape_row(near: F64, far: F64, start: Int, end: Int, width: Size = 60) -> List<F64> {
+  List.filled_by(width, x => if start <= x < end { near } else { far })
+}
+
+// A box in columns 20 to 39 of a row of 60.
+pub fn box_row(near: F64, far: F64) -> List<F64> { shape_row(near, far, 20, 40) }
+
+pub fn wall_row(depth: F64, width: Size = 60) -> List<F64> { List.filled(width, depth) }
 
 // The rows get smoother from the top. With some overshoot, the scene has to be compressed.
 pub fn rough_scene(viewing: Viewing, width: Size, overshoot: Int, seed: Int) -> Grid<F64> {

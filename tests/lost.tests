@@ -1,21 +1,12 @@
 // Tests whether the check says that a shape is lost, with only what a caller can see.
 import stereogram { Grid, Viewing, estimate_depth, grow, grow_from_tile, letters }
+import ./helpers { a_to_z, box_row, shape_row, terminal, wall_row }
 
 const warning = "; the depths differ, but the picture shows no shape"
 
-// A row of a wall, with a shape in the columns from `start` up to `end`.
-fn shape_row(near: F64, far: F64, start: Int, end: Int, width: Size = 60) -> List<F64> {
-  List.filled_by(width, x => if start <= x < end { near } else { far })
-}
-
-fn box_row(near: F64, far: F64) -> List<F64> { shape_row(near, far, 20, 40) }
-
-fn wall_row(depth: F64, width: Size = 60) -> List<F64> { List.filled(width, depth) }
-
 // Expects a strip to read back every linked point, and a tile to give the same yes or no.
 fn expect_check(rows: List<List<F64>>, linked: Int, is_lost: Bool) {
-  (depths, viewing) = (Grid.from_rows(rows), Viewing(cell_width: 2.1))
-  texture = letters("abcdefghijklmnopqrstuvwxyz")
+  (depths, viewing, texture) = (Grid.from_rows(rows), terminal(), a_to_z())
   counts = "{linked} of {linked} linked points read back, with 0 phantoms"
   check = grow(depths, viewing, texture).check()
   expect "{check}" == counts + if is_lost { warning } else { "" }
@@ -115,7 +106,7 @@ test "in any scene, the check says lost exactly when depths differ and linked se
 // This goes by the picture alone, and not by the links.
 test "if a viewer can see only one depth of several, the check says so" (scene: Scene) {
   (depths, viewing) = (scene.depths(), Viewing(cell_width: each(2.1, 7.0)))
-  made = grow(depths, viewing, letters("abcdefghijklmnopqrstuvwxyz"))
+  made = grow(depths, viewing, a_to_z())
   seen = estimate_depth(made.picture, viewing).rows.flat_map(row => row.filter_map(depth => depth))
   expect "{made.check()}".ends_with(warning)
     == (has_two_depths(depths.rows.join([])) and not has_two_depths(seen))

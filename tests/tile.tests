@@ -4,7 +4,9 @@ import stereogram {
   Grid, GrowProblem, Link, Stereogram, TileProblem, Viewing, estimate_depth, grow, grow_from_tile,
   letters,
 }
-import ./helpers { box, four_to_seven, rough_scene, wall }
+import ./helpers {
+  a_to_z, box, box_row, four_to_seven, in_millimeters, rough_scene, terminal, wall,
+}
 
 fn tiled(depths: Grid<F64>, tile: Str, anchor: Int? = none) -> Stereogram<Char> {
   grow_from_tile(depths, four_to_seven(), letters(tile), anchor)
@@ -46,6 +48,18 @@ test "the repeat is measured after compression" {
   expect made.separations.rows[0][10..12] == [7, 4] and made.repeat == 7
   expect made.compression?.too_near == 8 and made.compression?.relief_kept() == 0.5
   expect made.picture.to_text() == "aaabdfaaaabdfabdfabdffffabdfff"
+}
+
+test "a tile's own estimate undoes its compression, and one from the picture alone doesn't" {
+  made = grow_from_tile(Grid.from_rows([box_row(0.0, F64.infinity())]), terminal(), a_to_z())
+  expect made.repeat == 17
+  expect made.picture.to_text() == "hjloqsvxacccccccehjloqsvxacehjloqsvxacehjloqsvvvvvvvxacehjlo"
+
+  own = made.estimate_depth().rows[0]
+  expect own[10] == F64.infinity() and own[30] == 0.0
+
+  seen = estimate_depth(made.picture, terminal()).rows[0]
+  expect in_millimeters(seen[10]) == "654" and in_millimeters(seen[30]) == "289"
 }
 
 test "the repeat is that of the whole picture, and not of a row" {
