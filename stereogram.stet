@@ -2,6 +2,7 @@
 
 pub module
 
+part parts/guide, parts/estimate_depth, parts/letters, parts/shuffled_strip
 part proofs/stereogram
 
 import random
@@ -324,102 +325,6 @@ pub fn Stereogram.links(self, y: Int) -> List<Link> {
   find_links(@separations.rows[y])
 }
 
-// Makes a grid to put above the picture, with two square marks whose sides are `size` cells. A
-// viewer relaxes their eyes until the two become three, and is then looking at the background.
-//
-// To lead the eyes elsewhere, give a depth in the same terms as the scene's. It needn't be in the
-// scene, but it's refused if its spacing would be outside the comfortable range.
-pub fn Stereogram.guide<T: Owned + Copy>(
-  self,
-  mark: T,
-  blank: T,
-  size: Int = 1,
-  depth: F64? = none,
-) -> Grid<T> fails GuideProblem {
-  // The marks are whole, apart and in their place, and never strain the eyes.
-  claim if succeeds {
-    any spacing: Separation {
-      @is_guide_spacing(spacing, depth)
-        and is_comfortable(@viewing, spacing)
-        and is_guide(result, @picture.width, spacing, size, mark, blank)
-    }
-  }
-
-  // Where there's a spacing, it's the one that's used, and only a lack of room is refused.
-  claim every spacing: Separation {
-    if @is_guide_spacing(spacing, depth) {
-      succeeds == has_room(@picture.width, spacing, size)
-        and if succeeds { is_guide(result, @picture.width, spacing, size, mark, blank) }
-    }
-  }
-
-  background = widest_separation(@separations.rows) else fail :empty_picture
-  if size < 1 { fail :bad_size(size) }
-  spacing = match depth {
-    some(given) => spacing_for(given, @viewing, @compression)
-    none => background
-  }
-
-  draw_marks(@picture.width, spacing, size, mark, blank)
-}
-
-// Estimates the depths that a viewer would see in any picture, in millimeters behind it. A point
-// has none if its cells match at no comfortable separation, or equally well at two.
-pub fn estimate_depth<T: Owned + Equal>(picture: Grid<T>, viewing: Viewing) -> Grid<F64?> {
-  claim result.width == picture.width and result.rows.size == picture.rows.size
-  claim every y, row in result.rows {
-    every x, guess in row {
-      if guess is some(depth) {
-        any separation: Separation {
-          supports(picture.rows[y], viewing, x, separation)
-            and identical(depth, viewing.depth_at(F64(separation)))
-        }
-      }
-    }
-  }
-
-  // It has a depth for just the points whose separations were found.
-  spec read = find_separations(picture, viewing)
-  claim every y, row in result.rows {
-    every x, guess in row {
-      identical(guess, read.rows[y][x].map(cells => viewing.depth_at(F64(cells))))
-    }
-  }
-
-  find_separations(picture, viewing).map(found => found.map(cells => viewing.depth_at(F64(cells))))
-}
-
-// Estimates the depths from the picture, and undoes any compression, so that they can be compared
-// with the depths that were given. They're only as fine as a whole cell of the separation that was
-// drawn, so the less relief was kept, the coarser they are.
-pub fn Stereogram.estimate_depth<T: Owned + Equal>(self) -> Grid<F64?> {
-  spec read = find_separations(@picture, @viewing)
-
-  claim result.width == @picture.width and result.rows.size == @picture.rows.size
-
-  // It's what the picture alone gives, and owes nothing to the separations that were drawn.
-  claim every y, row in result.rows {
-    every x, guess in row {
-      identical(guess, read.rows[y][x].map(cells => @given_depth(cells)))
-    }
-  }
-
-  claim every y, row in result.rows {
-    every x, guess in row {
-      if guess is some(depth) {
-        any separation: Separation {
-          supports(@picture.rows[y], @viewing, x, separation)
-            and identical(depth, @given_depth(separation))
-        }
-      }
-    }
-  }
-
-  compression = @compression else return estimate_depth(@picture, @viewing)
-  find_separations(@picture, @viewing)
-    .map(found => found.map(cells => @viewing.depth_at(compression.undo(cells))))
-}
-
 // How well the depth can be read back from a picture. Each number counts points.
 pub data Check {
   linked: Int,
@@ -506,69 +411,6 @@ fn check_row(drawn: [Separation], found: [Separation?]) -> Check {
   check
 }
 
-// A character that can't be a cell. Rows and columns are counted in cells, from 0.
-pub data RefusedCharacter { character: Char, row: Int, column: Int }
-
-RefusedCharacter is Shown {
-  fn text(self) -> Text {
-    code = Int(@character).hex(4).upper_ascii()
-    "U+{code} in row {@row} and column {@column} doesn't print as one cell"
-  }
-}
-
-// Makes a strip of letters, with a row for each line and a cell for each Char, however wide it
-// prints. It refuses the first control, combining accent or invisible character, before it looks at
-// the rows' lengths. Line ends, and a byte order mark at the very start, are left out.
-pub fn letters(text: Str) -> Grid<Char> fails RefusedCharacter | UnevenRows {
-  spec lines = text.lines().map(line => line.char_list())
-
-  claim if succeeds {
-    result.rows == lines and result.rows.all(row => has_none_refused(row))
-  }
-
-  claim succeeds == lines.all(line => has_none_refused(line) and line.size == lines[0].size)
-
-  // The refusal has the first such character in reading order, and comes before uneven rows.
-  claim if fails RefusedCharacter { character, row, column } {
-    is_refused(character)
-      and lines[row][column] == character
-      and has_none_refused(lines[row][..column])
-      and lines[..row].all(line => has_none_refused(line))
-  }
-
-  claim if fails UnevenRows { .. } { lines.all(line => has_none_refused(line)) }
-
-  rows = text.lines().map(line => line.char_list())
-  for row, cells in rows {
-    if cells.find_where(is_refused) is some(column) {
-      fail RefusedCharacter { character: cells[column], row, column }
-    }
-  }
-
-  Grid.from_rows(rows)
-}
-
-// These don't print as one cell, so the repeats after one wouldn't be the separations.
-table is_refused(character: Char) -> Bool {
-  '\u{0}'..='\u{1f}' or '\u{7f}'..='\u{9f}' => true                         // Controls.
-  '\u{300}'..='\u{36f}'                     => true                         // Combining accents.
-  '\u{200b}'..='\u{200f}' or '\u{fe00}'..='\u{fe0f}' or '\u{feff}' => true  // Invisible ones.
-  else                                      => false
-}
-
-// Makes a strip that has all of the values in each row, in an order that the seed decides. With
-// rows that differ, the shape's outline doesn't show as a kink in the texture's columns.
-pub fn shuffled_strip<T: Owned + Copy>(values: [T], height: Size, seed: Int) -> Grid<T> {
-  var rng = random.new(seed), rows = List<List<T>>()
-  for _ in 0..height {
-    var row = copy values
-    rng.shuffle(edit row)
-    rows.push(row)
-  }
-
-  Grid.new(values.size, rows)
-}
-
 // Whether the two cells of each point that both eyes see are the same.
 spec fn shows<T: Owned>(cells: [T], row: [Separation]) -> Bool {
   cells.size == row.size and every x in 0..row.size {
@@ -599,14 +441,6 @@ spec fn is_widest(widest: Int, rows: [List<Separation>]) -> Bool {
     }
 }
 
-// Whether a guide for some depth, or for none, should have this spacing.
-spec fn Stereogram.is_guide_spacing(self, spacing: Int, depth: F64?) -> Bool {
-  @picture.width > 0 and @picture.rows.size > 0 and match depth {
-    some(given) => is_spacing_for(spacing, given, @viewing, @compression)
-    none => is_widest(spacing, @separations.rows)
-  }
-}
-
 spec fn tile_row_for<T: Owned>(tile: Grid<T>, y: Int, repeat: Int) -> [T] {
   tile.rows[y * tile.width / repeat % tile.rows.size]
 }
@@ -617,14 +451,6 @@ spec fn is_tiled<T: Owned>(cells: [T], links: [Link], tile: [T], repeat: Int, an
     and every cell in cells {
       any value in tile { identical(cell, value) }
     }
-}
-
-// The depth that a separation stands for, in the scene as it was before any compression.
-spec fn Stereogram.given_depth(self, separation: Separation) -> F64 {
-  @viewing.depth_at(match @compression {
-    some(report) => report.undo(separation)
-    none => F64(separation)
-  })
 }
 
 // Whether a check has the right counts for the rows above `height`.
@@ -693,10 +519,6 @@ spec fn links_only(row: [Separation], width: Int, only: Separation?) -> Bool {
   every x in 0..width {
     if is_seen(row, x) { only == row[x] }
   }
-}
-
-spec fn has_none_refused(cells: [Char]) -> Bool {
-  every cell in cells { not is_refused(cell) }
 }
 
 spec fn can_draw(depths: Grid<F64>, viewing: Viewing) -> Bool {
