@@ -2,7 +2,8 @@
 
 pub module
 
-part parts/guide, parts/estimate_depth, parts/letters, parts/shuffled_strip
+part parts/guide, parts/estimate_depth, parts/check, parts/lost_shape
+part parts/letters, parts/shuffled_strip
 part proofs/stereogram
 
 import random
@@ -230,12 +231,6 @@ pub fn grow_from_tile<T: Owned + Copy>(
   }
 }
 
-fn has_two_depths(depths: Grid<F64>) -> Bool {
-  claim result == not are_all_equal(depths)
-
-  depths.rows.any(row => row.any(depth => depth != depths.rows[0][0]))
-}
-
 fn widest_separation(rows: [List<Separation>]) -> Separation? {
   rows.filter_map(row => row.max()).max()
 }
@@ -325,92 +320,6 @@ pub fn Stereogram.links(self, y: Int) -> List<Link> {
   find_links(@separations.rows[y])
 }
 
-// How well the depth can be read back from a picture. Each number counts points.
-pub data Check {
-  linked: Int,
-  // Linked points that were read with exactly the separation that they were drawn with.
-  recovered: Int,
-  // Points with no link that were given a depth anyway, because two cells matched by chance.
-  phantoms: Int,
-  // Whether the depths differ, but the linked points have fewer than two different separations.
-  // While one shape shows, this is false even if another is missing.
-  is_lost: Bool = false,
-}
-
-Check is Shown {
-  fn text(self) -> Text {
-    phantoms = @phantoms.with_noun("phantom", "phantoms")
-    warning = if @is_lost { "; the depths differ, but the picture shows no shape" } else { "" }
-    "{@recovered} of {@linked} linked points read back, with {phantoms}{warning}"
-  }
-}
-
-// Compares the estimate with what was drawn. A poor score means that the strip is too narrow, or
-// that the strip or tile has too few different values. A lost shape is too shallow for a whole
-// cell, or too near the side, and can have a perfect score.
-pub fn Stereogram.check<T: Owned + Equal>(self) -> Check {
-  claim tallies(result, @separations, find_separations(@picture, @viewing), @picture.height())
-  claim result.is_lost == (@depths_differ and not shows_a_shape(@separations.rows))
-
-  found = find_separations(@picture, @viewing)
-  var check = Check { linked: 0, recovered: 0, phantoms: 0 }
-  for y, drawn in @separations.rows {
-    invariant tallies(check, @separations, found, y)
-
-    row = check_row(drawn, found.rows[y])
-    check.linked += row.linked
-    check.recovered += row.recovered
-    check.phantoms += row.phantoms
-  }
-
-  Check { ..check, is_lost: @depths_differ and not links_two_separations(@separations.rows) }
-}
-
-fn links_two_separations(rows: [List<Separation>]) -> Bool {
-  claim result == shows_a_shape(rows)
-
-  var only: Separation? = none
-  for y, row in rows {
-    invariant if only is some(separation) { is_linked_with(rows, separation) }
-    invariant every above in 0..y { links_only(rows[above], rows[above].size, only) }
-
-    for x, is_linked in visible_points(row) {
-      invariant every above in 0..y { links_only(rows[above], rows[above].size, only) }
-      invariant links_only(row, x, only)
-
-      if not is_linked { continue }
-      if only is some(separation) and separation != row[x] { return true }
-      only = row[x]
-    }
-  }
-
-  false
-}
-
-fn check_row(drawn: [Separation], found: [Separation?]) -> Check {
-  require drawn.size == found.size
-
-  claim result.linked == linked_in(drawn, drawn.size)
-  claim result.recovered == recovered_in(drawn, found, drawn.size)
-  claim result.phantoms == phantoms_in(drawn, found, drawn.size)
-
-  var check = Check { linked: 0, recovered: 0, phantoms: 0 }
-  for x, is_linked in visible_points(drawn) {
-    invariant check.linked == linked_in(drawn, x)
-    invariant check.recovered == recovered_in(drawn, found, x)
-    invariant check.phantoms == phantoms_in(drawn, found, x)
-
-    if is_linked {
-      check.linked += 1
-      if found[x] == drawn[x] { check.recovered += 1 }
-    } else if found[x] is not none {
-      check.phantoms += 1
-    }
-  }
-
-  check
-}
-
 // Whether the two cells of each point that both eyes see are the same.
 spec fn shows<T: Owned>(cells: [T], row: [Separation]) -> Bool {
   cells.size == row.size and every x in 0..row.size {
@@ -451,74 +360,6 @@ spec fn is_tiled<T: Owned>(cells: [T], links: [Link], tile: [T], repeat: Int, an
     and every cell in cells {
       any value in tile { identical(cell, value) }
     }
-}
-
-// Whether a check has the right counts for the rows above `height`.
-spec fn tallies(
-  check: Check,
-  drawn: Grid<Separation>,
-  found: Grid<Separation?>,
-  height: Int,
-) -> Bool {
-  require height <= drawn.rows.size == found.rows.size, drawn.width == found.width
-
-  rows = range_list(0, height)
-  check.linked == rows.sum(y => linked_in(drawn.rows[y], drawn.width))
-    and check.recovered == rows.sum(y => recovered_in(drawn.rows[y], found.rows[y], drawn.width))
-    and check.phantoms == rows.sum(y => phantoms_in(drawn.rows[y], found.rows[y], drawn.width))
-}
-
-// These three count the points that are left of column `width`.
-spec fn linked_in(drawn: [Separation], width: Int) -> Int {
-  require width <= drawn.size
-
-  range_list(0, width).count(x => is_seen(drawn, x))
-}
-
-spec fn recovered_in(drawn: [Separation], found: [Separation?], width: Int) -> Int {
-  require width <= drawn.size == found.size
-
-  range_list(0, width).count(x => is_seen(drawn, x) and found[x] == drawn[x])
-}
-
-spec fn phantoms_in(drawn: [Separation], found: [Separation?], width: Int) -> Int {
-  require width <= drawn.size == found.size
-
-  range_list(0, width).count(x => not is_seen(drawn, x) and found[x] is not none)
-}
-
-spec fn are_all_equal(depths: Grid<F64>) -> Bool {
-  every row in depths.rows {
-    every other_row in depths.rows {
-      every depth in row {
-        every other in other_row { depth == other }
-      }
-    }
-  }
-}
-
-// Whether the linked points of a whole picture have at least two different separations.
-spec fn shows_a_shape(rows: [List<Separation>]) -> Bool {
-  any near: Separation {
-    any far: Separation {
-      near < far and is_linked_with(rows, near) and is_linked_with(rows, far)
-    }
-  }
-}
-
-spec fn is_linked_with(rows: [List<Separation>], separation: Int) -> Bool {
-  any row in rows {
-    any x in 0..row.size { is_seen(row, x) and row[x] == separation }
-  }
-}
-
-// Whether each linked point that's left of column `width` has this separation.
-spec fn links_only(row: [Separation], width: Int, only: Separation?) -> Bool {
-  require width <= row.size
-
-  every x in 0..width {
-    if is_seen(row, x) { only == row[x] }
-  }
 }
 
 spec fn can_draw(depths: Grid<F64>, viewing: Viewing) -> Bool {
