@@ -1,0 +1,58 @@
+// Works out the separation that each point is drawn with, which doesn't depend on the texture.
+
+part of stereogram
+
+fn needed_steps(depths: Grid<F64>, viewing: Viewing) -> List<List<Steps>> fails GrowProblem {
+  claim succeeds == can_draw(depths, viewing)
+  claim if succeeds { result == all_needs(depths, viewing) }
+  claim if succeeds { result.size == depths.rows.size }
+  claim if succeeds {
+    every y, row in result { are_needed(row, depths.rows[y], viewing) }
+  }
+
+  var rows = List<List<Steps>>()
+  for y, depth_row in depths.rows {
+    var row = List<Steps>()
+    for x, depth in depth_row {
+      invariant are_needed(row, depth_row[..x], viewing)
+
+      row.push(viewing.steps_for(depth) else fail :bad_depth(x, y))
+    }
+
+    rows.push(row)
+  }
+
+  rows
+}
+
+spec fn can_draw(depths: Grid<F64>, viewing: Viewing) -> Bool {
+  every row in depths.rows {
+    every depth in row { viewing.steps_for(depth) is not none }
+  }
+}
+
+spec fn are_needed(row: [Steps], depths: [F64], viewing: Viewing) -> Bool {
+  row.size == depths.size and every x, depth in depths { viewing.steps_for(depth) == some(row[x]) }
+}
+
+// The separation that a point needs. The claims only use it where there is one.
+spec fn needs(depths: Grid<F64>, viewing: Viewing, x: Int, y: Int) -> Steps {
+  viewing.steps_for(depths.rows[y][x]) else 0
+}
+
+spec fn all_needs(depths: Grid<F64>, viewing: Viewing) -> List<List<Steps>> {
+  depths.rows.map(row => row.map(depth => viewing.steps_for(depth) else 0))
+}
+
+fn widest_separation(rows: [List<Separation>]) -> Separation? {
+  rows.filter_map(row => row.max()).max()
+}
+
+spec fn is_widest(widest: Int, rows: [List<Separation>]) -> Bool {
+  (any row in rows {
+    any separation in row { separation == widest }
+  })
+    and every row in rows {
+      every separation in row { separation <= widest }
+    }
+}
