@@ -2,6 +2,42 @@
 
 part of stereogram
 
+// All that the depths and the viewing decide about a stereogram. A strip or a tile then chooses
+// only the values in the cells.
+type Geometry {
+  separations: Grid<Separation>,
+  compression: Compression?,
+  viewing: Viewing,
+  depths_differ: Bool,
+}
+  claim every row in @separations.rows {
+    every separation in row { is_comfortable(@viewing, separation) }
+  }
+
+fn Geometry.new(depths: Grid<F64>, viewing: Viewing) -> Geometry fails GrowProblem {
+  (separations, compression) = fit(needed_steps(depths, viewing), viewing)
+  Geometry {
+    separations: Grid.new(depths.width, separations),
+    compression,
+    viewing,
+    depths_differ: has_two_depths(depths),
+  }
+}
+
+// Makes the stereogram whose picture has these rows of cells.
+fn Geometry.with_cells<T: Owned>(
+  take self,
+  take rows: List<List<T>>,
+  repeat: Separation?,
+) -> Stereogram<T> {
+  proved require rows.size == @separations.rows.size
+  proved require every y, row in @separations.rows { shows(rows[y], row) }
+
+  Geometry { separations, compression, viewing, depths_differ } = take self
+  picture = Grid.new(separations.width, rows)
+  Stereogram { picture, separations, compression, viewing, repeat, depths_differ }
+}
+
 fn needed_steps(depths: Grid<F64>, viewing: Viewing) -> List<List<Steps>> fails GrowProblem {
   claim succeeds == can_draw(depths, viewing)
   claim if succeeds { result == all_needs(depths, viewing) }

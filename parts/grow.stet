@@ -97,18 +97,12 @@ pub fn grow<T: Owned + Copy>(depths: Grid<F64>, viewing: Viewing, strip: Grid<T>
   claim if succeeds { result.depths_differ == not are_all_equal(depths) }
 
   if strip.width == 0 or strip.height() == 0 { fail :empty_strip }
-  (separations, compression) = fit(needed_steps(depths, viewing), viewing)
+  geometry = Geometry(depths, viewing)
+  separations = geometry.separations.rows
   rows =
     List.filled_by(depths.height(), y => grow_row(separations[y], strip.rows[y % strip.height()]))
 
-  Stereogram {
-    picture: Grid.new(depths.width, rows),
-    separations: Grid.new(depths.width, separations),
-    compression,
-    viewing,
-    repeat: none,
-    depths_differ: has_two_depths(depths),
-  }
+  geometry.with_cells(rows, repeat: none)
 }
 
 fn grow_row<T: Owned + Copy>(separations: [Separation], strip: [T]) -> List<T> {

@@ -60,21 +60,15 @@ pub fn grow_from_tile<T: Owned + Copy>(
   claim if succeeds { result.depths_differ == not are_all_equal(depths) }
 
   if tile.width == 0 or tile.height() == 0 { fail TileProblem.empty_tile }
-  (separations, compression) = fit(needed_steps(depths, viewing), viewing)
+  geometry = Geometry(depths, viewing)
+  separations = geometry.separations.rows
   repeat = widest_separation(separations)
   rows = match repeat {
     some(widest) => tile_rows(separations, tile, widest, anchor_column(anchor, depths.width))
     none => List.filled(depths.height(), List<T>())  // With no cells, any anchor will do.
   }
 
-  Stereogram {
-    picture: Grid.new(depths.width, rows),
-    separations: Grid.new(depths.width, separations),
-    compression,
-    viewing,
-    repeat,
-    depths_differ: has_two_depths(depths),
-  }
+  geometry.with_cells(rows, repeat)
 }
 
 fn anchor_column(anchor: Int?, width: Size) -> Size fails TileProblem {
