@@ -26,50 +26,69 @@ Check is Shown {
 // that the strip or tile has too few different values. A lost shape is too shallow for a whole
 // cell, or too near the side, and can have a perfect score.
 pub fn Stereogram.check<T: Owned + Equal>(self) -> Check {
-  claim tallies(result, @separations, find_separations(@picture, @viewing), @picture.height())
+  spec read = find_separations(@picture, @viewing)
+
+  claim tallies(result.tally(), @separations, read, @picture.height())
   claim result.is_lost == (@depths_differ and not shows_a_shape(@separations.rows))
 
-  found = find_separations(@picture, @viewing)
-  var check = Check { linked: 0, recovered: 0, phantoms: 0 }
-  for y, drawn in @separations.rows {
-    invariant tallies(check, @separations, found, y)
-
-    row = check_row(drawn, found.rows[y])
-    check.linked += row.linked
-    check.recovered += row.recovered
-    check.phantoms += row.phantoms
-  }
-
-  Check { ..check, is_lost: @depths_differ and not links_two_separations(@separations.rows) }
+  Tally { linked, recovered, phantoms } =
+    tally_picture(@separations, find_separations(@picture, @viewing))
+  is_lost = @depths_differ and not links_two_separations(@separations.rows)
+  Check { linked, recovered, phantoms, is_lost }
 }
 
-fn check_row(drawn: [Separation], found: [Separation?]) -> Check {
+// A check's three counts, for the points that have been looked at so far.
+type Tally { linked: Int = 0, recovered: Int = 0, phantoms: Int = 0 }
+
+fn tally_picture(drawn: Grid<Separation>, found: Grid<Separation?>) -> Tally {
+  proved require drawn.rows.size == found.rows.size, drawn.width == found.width
+
+  claim tallies(result, drawn, found, drawn.rows.size)
+
+  var tally = Tally {}
+  for y, drawn_row in drawn.rows {
+    invariant tallies(tally, drawn, found, y)
+
+    row = tally_row(drawn_row, found.rows[y])
+    tally.linked += row.linked
+    tally.recovered += row.recovered
+    tally.phantoms += row.phantoms
+  }
+
+  tally
+}
+
+fn tally_row(drawn: [Separation], found: [Separation?]) -> Tally {
   require drawn.size == found.size
 
   claim result.linked == linked_in(drawn, drawn.size)
   claim result.recovered == recovered_in(drawn, found, drawn.size)
   claim result.phantoms == phantoms_in(drawn, found, drawn.size)
 
-  var check = Check { linked: 0, recovered: 0, phantoms: 0 }
+  var tally = Tally {}
   for x, is_linked in visible_points(drawn) {
-    invariant check.linked == linked_in(drawn, x)
-    invariant check.recovered == recovered_in(drawn, found, x)
-    invariant check.phantoms == phantoms_in(drawn, found, x)
+    invariant tally.linked == linked_in(drawn, x)
+    invariant tally.recovered == recovered_in(drawn, found, x)
+    invariant tally.phantoms == phantoms_in(drawn, found, x)
 
     if is_linked {
-      check.linked += 1
-      if found[x] == drawn[x] { check.recovered += 1 }
+      tally.linked += 1
+      if found[x] == drawn[x] { tally.recovered += 1 }
     } else if found[x] is not none {
-      check.phantoms += 1
+      tally.phantoms += 1
     }
   }
 
-  check
+  tally
 }
 
-// Whether a check has the right counts for the rows above `height`.
+spec fn Check.tally(self) -> Tally {
+  Tally { linked: @linked, recovered: @recovered, phantoms: @phantoms }
+}
+
+// Whether a tally has the right counts for the rows above `height`.
 spec fn tallies(
-  check: Check,
+  tally: Tally,
   drawn: Grid<Separation>,
   found: Grid<Separation?>,
   height: Int,
@@ -77,9 +96,9 @@ spec fn tallies(
   require height <= drawn.rows.size == found.rows.size, drawn.width == found.width
 
   rows = range_list(0, height)
-  check.linked == rows.sum(y => linked_in(drawn.rows[y], drawn.width))
-    and check.recovered == rows.sum(y => recovered_in(drawn.rows[y], found.rows[y], drawn.width))
-    and check.phantoms == rows.sum(y => phantoms_in(drawn.rows[y], found.rows[y], drawn.width))
+  tally.linked == rows.sum(y => linked_in(drawn.rows[y], drawn.width))
+    and tally.recovered == rows.sum(y => recovered_in(drawn.rows[y], found.rows[y], drawn.width))
+    and tally.phantoms == rows.sum(y => phantoms_in(drawn.rows[y], found.rows[y], drawn.width))
 }
 
 // These three count the points that are left of column `width`.

@@ -119,7 +119,7 @@ pub proof fn good_strip_reads_back(depths: Grid<F64>, viewing: Viewing, strip: G
       row_reads_back(made.picture.rows[y], row, found.rows[y], viewing, strip.width)
     }
 
-    if made.check() returns check { exact_rows_tally(check, made.separations, found) }
+    if made.check() returns check { exact_rows_tally(check.tally(), made.separations, found) }
   }
 }
 
@@ -191,12 +191,12 @@ proof fn only_links_match(
   }
 }
 
-proof fn exact_rows_tally(check: Check, drawn: Grid<Separation>, found: Grid<Separation?>) {
+proof fn exact_rows_tally(tally: Tally, drawn: Grid<Separation>, found: Grid<Separation?>) {
   require drawn.rows.size == found.rows.size, drawn.width == found.width
-  require tallies(check, drawn, found, drawn.rows.size)
+  require tallies(tally, drawn, found, drawn.rows.size)
   require every y, row in drawn.rows { is_exact(found.rows[y], row) }
 
-  claim check.recovered == check.linked and check.phantoms == 0
+  claim tally.recovered == tally.linked and tally.phantoms == 0
 
   prove every y, row in drawn.rows {
     recovered_in(row, found.rows[y], drawn.width) == linked_in(row, drawn.width)

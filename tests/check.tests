@@ -29,21 +29,26 @@ test "a picture with no rows can be checked, however wide it is" {
 
 // Counts from what any caller can see: the links, and the depths that the picture shows.
 fn plain_check(given: [F64], made: Stereogram<Int>) -> Check {
-  var check = Check { linked: 0, recovered: 0, phantoms: 0 }, separations = Set<Int>()
+  var linked = 0, recovered = 0, phantoms = 0, separations = Set<Int>()
   for y, row in estimate_depth(made.picture, made.viewing).rows {
     for x, guess in row {
       match made.links(y).first_where(link => link.x == x) {
         some(link) => {
-          check.linked += 1
+          linked += 1
           separations.add(link.right - link.left)
-          if guess == made.viewing.depth_at(F64(link.right - link.left)) { check.recovered += 1 }
+          if guess == made.viewing.depth_at(F64(link.right - link.left)) { recovered += 1 }
         }
-        none => if guess is not none { check.phantoms += 1 }
+        none => if guess is not none { phantoms += 1 }
       }
     }
   }
 
-  Check { ..check, is_lost: given.min() != given.max() and separations.size < 2 }
+  Check {
+    linked,
+    recovered,
+    phantoms,
+    is_lost: given.min() != given.max() and separations.size < 2,
+  }
 }
 
 test "the check agrees with a plain count, however poor the strip" (
