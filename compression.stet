@@ -5,7 +5,9 @@
 
 part proofs/compression
 
-import ./viewing { Separation, Steps, Viewing, steps_per_cell, whole_cells }
+import ./viewing {
+  Separation, Steps, Viewing, max_cells, steps_per_cell, steps_per_half_cell, whole_cells,
+}
 
 // Maps the separations in low..=high evenly onto start..=start + span.
 internal type Squeeze { low: Steps, high: Steps, start: Steps, span: Int }
@@ -53,9 +55,8 @@ pub spec fn is_comfortable(viewing: Viewing, separation: Int) -> Bool {
 
 // Whether a report counts just the points that don't round to a comfortable separation.
 internal spec fn Compression.counts(self, needed: [List<Steps>], viewing: Viewing) -> Bool {
-  half = steps_per_cell / 2
-  near_limit = viewing.narrowest * steps_per_cell - half
-  far_limit = viewing.widest * steps_per_cell + half
+  near_limit = viewing.narrowest * steps_per_cell - steps_per_half_cell
+  far_limit = viewing.widest * steps_per_cell + steps_per_half_cell
   @too_near == needed.sum(row => row.count(steps => steps < near_limit))
     and @too_far == needed.sum(row => row.count(steps => steps >= far_limit))
 }
@@ -80,14 +81,16 @@ spec fn Squeeze.draws(self, steps: Int, separation: Int) -> Bool {
   @low <= steps <= @high and @maps(steps, separation)
 }
 
-// Whether a separation is where the even mapping puts a point, give or take its rounding.
+// Whether a separation is where the even mapping puts a point, give or take half a cell.
 spec fn Squeeze.maps(self, steps: Int, separation: Int) -> Bool {
   offset = separation * steps_per_cell - @start
   relief = @high - @low
   if relief == 0 {
-    -128 < offset - (steps - @low) <= 128
+    -steps_per_half_cell < offset - (steps - @low) <= steps_per_half_cell
   } else {
-    -128 * relief < offset * relief - (steps - @low) * @span <= 128 * relief
+    -steps_per_half_cell * relief
+      < offset * relief - (steps - @low) * @span
+      <= steps_per_half_cell * relief
   }
 }
 

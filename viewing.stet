@@ -8,9 +8,10 @@ part proofs/viewing
 
 // Separations are worked out in fractions of a cell, so that compression doesn't round them twice.
 pub const steps_per_cell = 256
+pub const steps_per_half_cell = steps_per_cell / 2
 
 // The most cells between the eyes. It keeps the product of two spans of steps within an Int.
-const max_cells = 1 << 22
+pub const max_cells = 1 << 22
 
 // Most lengths aren't exact as floats, so 33.0 / 2.2 comes out just under 15. A number of cells
 // that misses a whole one by less than this share of itself counts as that whole one.
@@ -191,8 +192,12 @@ internal fn Viewing.steps_for(self, depth: F64) -> Steps? {
   spec is_moderate = @is_ordinary() and -0.4 * @distance <= depth <= 1e13
 
   claim if depth >= 0.0 { result is not none }
+
+  // README.md promises 0.004 of a cell, which is just over a step. It's a bare number so that
+  // coarser steps would break this claim, and not quietly loosen it.
   claim if is_moderate {
-    result is some(steps) and (F64(steps) / 256.0 - @true_separation(depth)).abs() <= 0.004
+    result is some(steps)
+      and (F64(steps) / F64(steps_per_cell) - @true_separation(depth)).abs() <= 0.004
   }
 
   from_eyes = 1.0 + depth / @distance
@@ -218,8 +223,11 @@ internal fn Viewing.steps_for(self, depth: F64) -> Steps? {
 
 // Rounds a number of cells down to whole steps.
 fn to_steps(cells: F64) -> Steps? {
+  // It's off by at most a step, with some slack for the rounding of floats.
+  spec one_step = 1.0 / F64(steps_per_cell)
+
   claim if cells.abs() <= F64(max_cells) {
-    result is some(steps) and (F64(steps) / 256.0 - cells).abs() <= 0.00391
+    result is some(steps) and (F64(steps) / F64(steps_per_cell) - cells).abs() <= one_step + 1e-6
   }
 
   Steps.of(try (cells * F64(steps_per_cell)).floor().to_int())
@@ -229,5 +237,5 @@ fn to_steps(cells: F64) -> Steps? {
 pub fn whole_cells(steps: MovedSteps) -> Int {
   claim -steps_per_cell <= 2 * (steps - result * steps_per_cell) < steps_per_cell
 
-  (steps + steps_per_cell / 2).floor_div(steps_per_cell)
+  (steps + steps_per_half_cell).floor_div(steps_per_cell)
 }

@@ -2,6 +2,13 @@
 
 part of compression
 
+// Rounding to a whole cell moves a point by at most half a cell. The tenth of a step is slack for
+// the rounding of floats.
+const rounding_steps = F64(steps_per_half_cell) + 0.1
+
+// The most that two Steps can differ by.
+const max_relief = 2 * max_cells * steps_per_cell
+
 proof fn gentlest_keeps_relief(
   report: Compression,
   needed: [List<Steps>],
@@ -37,6 +44,7 @@ proof fn gentlest_keeps_relief(
 }
 
 // The difference between two points is drawn as relief_kept times what it was, to within a cell.
+// That's half a cell for each point's rounding, and 0.01 of slack.
 pub proof fn relief_kept_is_drawn(
   report: Compression,
   a: Steps,
@@ -46,7 +54,8 @@ pub proof fn relief_kept_is_drawn(
 ) {
   require report.squeeze.draws(a, shown_a), report.squeeze.draws(b, shown_b)
 
-  claim (F64(shown_a - shown_b) - report.relief_kept() * F64(a - b) / 256.0).abs() <= 1.01
+  claim (F64(shown_a - shown_b) - report.relief_kept() * F64(a - b) / F64(steps_per_cell)).abs()
+    <= 1.01
 
   offset_is_scaled(report, a, shown_a)
   offset_is_scaled(report, b, shown_b)
@@ -61,11 +70,12 @@ pub proof fn relief_kept_is_drawn(
   )
 }
 
-// Undoing a compression is off by no more than its rounding.
+// Undoing a compression is off by no more than its rounding, which is half a cell, and 0.01 of
+// slack.
 pub proof fn undo_undoes(report: Compression, steps: Steps, shown: Separation) {
   require report.squeeze.draws(steps, shown)
 
-  claim (report.undo(shown) - F64(steps) / 256.0).abs() * report.relief_kept() <= 0.51
+  claim (report.undo(shown) - F64(steps) / F64(steps_per_cell)).abs() * report.relief_kept() <= 0.51
 
   offset_is_scaled(report, steps, shown)
   scaling_is_undone(
@@ -83,7 +93,7 @@ proof fn offset_is_scaled(report: Compression, steps: Steps, shown: Separation) 
   spec squeeze = report.squeeze
   spec offset = shown * steps_per_cell - squeeze.start
 
-  claim (F64(offset) - report.relief_kept() * F64(steps - squeeze.low)).abs() <= 128.1
+  claim (F64(offset) - report.relief_kept() * F64(steps - squeeze.low)).abs() <= rounding_steps
 
   if squeeze.low < squeeze.high {
     products_as_floats(offset, steps - squeeze.low, squeeze.span, squeeze.high - squeeze.low)
@@ -91,10 +101,12 @@ proof fn offset_is_scaled(report: Compression, steps: Steps, shown: Separation) 
 }
 
 proof fn products_as_floats(offset: Int, rise: Int, span: Int, relief: Int) {
-  require 1 <= span <= relief <= 1 << 31, 0 <= rise <= relief
-  require -128 * relief < offset * relief - rise * span <= 128 * relief
+  require 1 <= span <= relief <= max_relief, 0 <= rise <= relief
+  require -steps_per_half_cell * relief
+    < offset * relief - rise * span
+    <= steps_per_half_cell * relief
 
-  claim (F64(offset) - F64(span) / F64(relief) * F64(rise)).abs() <= 128.1
+  claim (F64(offset) - F64(span) / F64(relief) * F64(rise)).abs() <= rounding_steps
 
   prove 0 <= rise * span <= relief * relief
 }
@@ -109,15 +121,17 @@ proof fn difference_is_scaled(
   shown_b: Separation,
 ) {
   require 1e-10 <= kept <= 1.1
-  require (F64(shown_a * steps_per_cell - start) - kept * F64(a - low)).abs() <= 128.1
-  require (F64(shown_b * steps_per_cell - start) - kept * F64(b - low)).abs() <= 128.1
+  require (F64(shown_a * steps_per_cell - start) - kept * F64(a - low)).abs() <= rounding_steps
+  require (F64(shown_b * steps_per_cell - start) - kept * F64(b - low)).abs() <= rounding_steps
 
-  claim (F64(shown_a - shown_b) - kept * F64(a - b) / 256.0).abs() <= 1.01
+  claim (F64(shown_a - shown_b) - kept * F64(a - b) / F64(steps_per_cell)).abs() <= 1.01
 }
 
 proof fn scaling_is_undone(kept: F64, low: Steps, offset: Int, steps: Steps) {
-  require 1e-10 <= kept <= 1.1, offset.abs() <= 1 << 31
-  require (F64(offset) - kept * F64(steps - low)).abs() <= 128.1
+  require 1e-10 <= kept <= 1.1, offset.abs() <= max_relief
+  require (F64(offset) - kept * F64(steps - low)).abs() <= rounding_steps
 
-  claim ((F64(low) + F64(offset) / kept) / 256.0 - F64(steps) / 256.0).abs() * kept <= 0.51
+  claim (
+    (F64(low) + F64(offset) / kept) / F64(steps_per_cell) - F64(steps) / F64(steps_per_cell)
+  ).abs() * kept <= 0.51
 }

@@ -33,7 +33,7 @@ proof fn to_steps_keeps_order(fewer: F64, more: F64) {
   claim if fewer <= more and to_steps(fewer) is some(a) and to_steps(more) is some(b) { a <= b }
 
   if fewer <= more and to_steps(fewer) is not none and to_steps(more) is not none {
-    prove (fewer * 256.0).floor() <= (more * 256.0).floor()
+    prove (fewer * F64(steps_per_cell)).floor() <= (more * F64(steps_per_cell)).floor()
   }
 }
 
@@ -59,12 +59,17 @@ pub proof fn between_the_ends_fits(viewing: Viewing, depth: F64) {
     and viewing.narrowest <= whole_cells(steps) <= viewing.widest
 
   prove F64(viewing.narrowest) * viewing.cell_width <= F64(viewing.widest) * viewing.cell_width
+
+  // Going to a depth and back moves an end by at most 2 steps in floats, and so by at most 3 in
+  // whole numbers. That's far less than the half cell that it would take to round out of the range.
   prove viewing.steps_for(viewing.nearest_depth()) is some(a)
-    and (F64(a) - 256.0 * F64(viewing.narrowest)).abs() <= 2.0
+    and (F64(a) - F64(steps_per_cell) * F64(viewing.narrowest)).abs() <= 2.0
   prove viewing.steps_for(viewing.farthest_depth()) is some(a)
-    and (F64(a) - 256.0 * F64(viewing.widest)).abs() <= 2.0
-  prove viewing.steps_for(viewing.nearest_depth()) is some(a) and a >= 256 * viewing.narrowest - 3
-  prove viewing.steps_for(viewing.farthest_depth()) is some(a) and a <= 256 * viewing.widest + 3
+    and (F64(a) - F64(steps_per_cell) * F64(viewing.widest)).abs() <= 2.0
+  prove viewing.steps_for(viewing.nearest_depth()) is some(a)
+    and a >= steps_per_cell * viewing.narrowest - 3
+  prove viewing.steps_for(viewing.farthest_depth()) is some(a)
+    and a <= steps_per_cell * viewing.widest + 3
 
   nearer_is_narrower(viewing, viewing.nearest_depth(), depth)
   nearer_is_narrower(viewing, depth, viewing.farthest_depth())
