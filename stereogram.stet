@@ -16,7 +16,7 @@ import ./grid
 import ./guide { draw_marks, has_room, is_guide, is_spacing_for, spacing_for }
 import ./links { are_in_order, find_links, is_seen, left_cell, link_at, right_cell, visible_points }
 import ./matching { are_supported, find_separations, misses_nothing_clear, only_supports, supports }
-import ./texture { repeats_nothing, spread }
+import ./strip { repeats_nothing, spread }
 import ./tiling { is_laid, is_unshuffled, lay_tile }
 import ./viewing { Steps, nearer_is_narrower, whole_cells }
 

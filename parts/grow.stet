@@ -1,4 +1,4 @@
-// Grows a picture from a strip. The module texture.stet spreads each row.
+// Grows a picture from a strip. The module strip.stet spreads each row.
 
 part of stereogram
 
