@@ -6,7 +6,8 @@
 part proofs/compression
 
 import ./viewing {
-  Separation, Steps, Viewing, max_cells, steps_per_cell, steps_per_half_cell, whole_cells,
+  Separation, Steps, Viewing, is_comfortable, max_cells, steps_per_cell, steps_per_half_cell,
+  whole_cells,
 }
 
 // Maps the separations in low..=high evenly onto start..=start + span.
@@ -47,10 +48,6 @@ internal fn Compression.apply(self, steps: Steps) -> Int { @squeeze.apply(steps)
 internal fn Compression.undo(self, separation: Separation) -> F64 {
   offset = F64(separation * steps_per_cell - @squeeze.start) / @relief_kept()
   (F64(@squeeze.low) + offset) / F64(steps_per_cell)
-}
-
-pub spec fn is_comfortable(viewing: Viewing, separation: Int) -> Bool {
-  viewing.narrowest <= separation <= viewing.widest
 }
 
 // Whether a report counts just the points that don't round to a comfortable separation.

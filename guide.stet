@@ -1,8 +1,8 @@
 // Draws the two marks that go above a picture, to help a beginner's eyes settle.
 
-import ./compression { Compression, is_comfortable }
+import ./compression { Compression }
 import ./grid { Grid }
-import ./viewing { Separation, Viewing, whole_cells }
+import ./viewing { Separation, Viewing, is_comfortable, whole_cells }
 
 pub type GuideProblem =
   | empty_picture

@@ -11,14 +11,14 @@ part parts/letters, parts/shuffled_strip
 part proofs/stereogram
 
 import random
-import ./compression { fit, is_comfortable, keeps_relief }
+import ./compression { fit, keeps_relief }
 import ./grid
 import ./guide { draw_marks, has_room, is_guide, is_spacing_for, spacing_for }
 import ./links { are_in_order, find_links, is_seen, left_cell, link_at, right_cell, visible_points }
 import ./matching { are_supported, find_separations, misses_nothing_clear, only_supports, supports }
 import ./strip { repeats_nothing, spread }
 import ./tiling { is_laid, is_unshuffled, lay_tile }
-import ./viewing { Steps, nearer_is_narrower, whole_cells }
+import ./viewing { Steps, is_comfortable, nearer_is_narrower, whole_cells }
 
 pub type Compression = compression.Compression
 pub type Grid<T: Owned> = grid.Grid<T>

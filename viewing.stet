@@ -38,6 +38,10 @@ pub type Viewing {
   claim is_length(@cell_width) and is_length(@distance) and is_length(@eye_gap)
   claim 0.0 < @eye_gap / @cell_width <= F64(max_cells)
 
+pub spec fn is_comfortable(viewing: Viewing, separation: Int) -> Bool {
+  viewing.narrowest <= separation <= viewing.widest
+}
+
 pub type ViewingProblem =
   | not_a_length(Text)  // This names the measurement.
   | eyes_would_diverge
