@@ -18,7 +18,7 @@ test "a row with no link repeats the tile from its left edge" {
   expect lay_tile([], 9, [1, 2, 3], repeat: 4, anchor: 5) == [1, 1, 2, 3, 1, 1, 2, 3, 1]
 }
 
-// See the open question in NOTES.md.
+// This is meant to happen, and README.md warns of it.
 test "columns that were dropped don't come back, so posts can wear a tile down to one" {
   row: List<Separation> = List.filled_by(48, x => if x > 0 and x % 10 == 0 { 4 } else { 6 })
   expect laid(row, "abcdef", anchor: 0) == "abcdefabcdefcccdefcccdcccccdcccccccccccccccccccc"

@@ -84,11 +84,11 @@ fn widest_separation(rows: [List<Separation>]) -> Separation? {
   rows.filter_map(row => row.max()).max()
 }
 
-spec fn is_widest(widest: Int, rows: [List<Separation>]) -> Bool {
+spec fn is_widest(cells: Int, rows: [List<Separation>]) -> Bool {
   (any row in rows {
-    any separation in row { separation == widest }
+    any separation in row { separation == cells }
   })
     and every row in rows {
-      every separation in row { separation <= widest }
+      every separation in row { separation <= cells }
     }
 }

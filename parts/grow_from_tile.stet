@@ -44,16 +44,16 @@ pub fn grow_from_tile<T: Owned + Copy>(
 
   claim if succeeds {
     match result.repeat {
-      some(widest) => is_widest(widest, result.separations.rows)
+      some(repeat) => is_widest(repeat, result.separations.rows)
       none => not has_cells
     }
   }
 
   // Each row holds only values from its row of the tile, placed by the rules and never shuffled.
-  claim if succeeds and result.repeat is some(widest) {
+  claim if succeeds and result.repeat is some(repeat) {
     every y, row in result.picture.rows {
       row_links = find_links(result.separations.rows[y])
-      is_tiled(row, row_links, tile_row_for(tile, y, widest), widest, column)
+      is_tiled(row, row_links, tile_row_for(tile, y, repeat), repeat, column)
     }
   }
 
@@ -62,12 +62,12 @@ pub fn grow_from_tile<T: Owned + Copy>(
   if tile.width == 0 or tile.height() == 0 { fail TileProblem.empty_tile }
   geometry = Geometry(depths, viewing)
   separations = geometry.separations.rows
-  repeat = widest_separation(separations)
-  rows = match repeat {
-    some(widest) => tile_rows(separations, tile, widest, anchor_column(anchor, depths.width))
-    none => List.filled(depths.height(), List<T>())  // With no cells, any anchor will do.
+  repeat = widest_separation(separations) else {
+    // With no cells, there's no repeat, and any anchor will do.
+    return geometry.with_cells(List.filled(depths.height(), List<T>()), repeat: none)
   }
 
+  rows = tile_rows(separations, tile, repeat, anchor_column(anchor, depths.width))
   geometry.with_cells(rows, repeat)
 }
 
