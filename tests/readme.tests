@@ -6,6 +6,9 @@ test "the example in README.md prints what's shown there" {
   depths = Grid.filled_by(60, 6, (x, y) => if 20 <= x < 40 and 1 <= y < 5 { 350.0 } else { 440.0 })
   strip = shuffled_strip("abcdefghijklmnopqrstuvwxyz".char_list(), height: 6, seed: 1)
   made = grow(depths, Viewing(cell_width: 2.1), strip)
+  expect made.guide('O', '.').to_text()
+    == "......................O.............O......................."
+
   expect made.picture.to_text() == """
     ugtmfclkeaqzixugtmfclkeaqzixugtmfclkeaqzixugtmfclkeaqzixugtm
     byostgcnmkxzeqbyostgcnmkxzbyostgcnmkxzbyostgcnpdmkxzbyostgcn
