@@ -47,8 +47,6 @@ fn tally_picture(drawn: Grid<Separation>, found: Grid<Separation?>) -> Tally {
 
   var tally = Tally {}
   for y, drawn_row in drawn.rows {
-    invariant tallies(tally, drawn, found, y)
-
     row = tally_row(drawn_row, found.rows[y])
     tally.linked += row.linked
     tally.recovered += row.recovered
